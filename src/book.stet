@@ -1,0 +1,100 @@
+// The order book, and the accounts that pay for its orders. Only `Book.cross` moves shares or cash.
+import ./orders { Order, Price, Quantity, Queue, TraderId, Waiting, is_ahead }
+
+pub data Account { cash: Int, shares: Int }
+
+// `bid` and `ask` are the two orders as they stood just before the trade.
+pub data Trade { bid: Waiting, ask: Waiting, price: Price, shares: Quantity }
+
+pub type Book {
+  pub readonly accounts: List<Account>,
+  pub readonly bids: Queue,
+  pub readonly asks: Queue,
+}
+  claim @bids.side == :buy and @asks.side == :sell
+
+  // Nobody is overdrawn, or would be if their order filled.
+  claim every account in @accounts { account.cash >= 0 and account.shares >= 0 }
+  claim every bid in @bids.orders {
+    bid.trader < @accounts.size and bid.limit * bid.shares <= @accounts[bid.trader].cash
+  }
+  claim every ask in @asks.orders {
+    ask.trader < @accounts.size and ask.shares <= @accounts[ask.trader].shares
+  }
+
+pub spec fn Book.total_cash(self) -> Int { @accounts.sum(account => account.cash) }
+pub spec fn Book.total_shares(self) -> Int { @accounts.sum(account => account.shares) }
+
+// Whether the trade respected both limits, and passed over no order that's waiting in this book.
+pub spec fn Book.was_fair(self, trade: Trade) -> Bool {
+  trade.ask.limit <= trade.price <= trade.bid.limit
+    and every bid in @bids.orders { not is_ahead(:buy, bid, trade.bid) }
+    and every ask in @asks.orders { not is_ahead(:sell, ask, trade.ask) }
+}
+
+pub fn Book.new(accounts: [Account]) -> Book {
+  require every account in accounts { account.cash >= 0 and account.shares >= 0 }
+
+  Book { accounts, bids: Queue(:buy), asks: Queue(:sell) }
+}
+
+// The most shares that this account can back in one order.
+pub fn Account.capacity(self, side: orders.Side, limit: Price) -> Int {
+  match side {
+    :buy => @cash / limit
+    :sell => @shares
+  }
+}
+
+pub fn Book.can_back(self, order: Order) -> Bool {
+  @accounts.get(order.trader) is some(account)
+    and order.shares <= account.capacity(order.side, order.limit)
+}
+
+// Puts the order in its queue, in place of its trader's last one on that side. Nothing trades.
+pub fn Book.place(edit self, order: Order) {
+  require @can_back(order)
+  claim @accounts == old @accounts
+
+  match order.side {
+    :buy => @bids.place(order.trader, order.limit, order.shares)
+    :sell => @asks.place(order.trader, order.limit, order.shares)
+  }
+}
+
+pub fn Book.cancel(edit self, trader: TraderId) {
+  claim @accounts == old @accounts
+
+  @bids.cancel(trader)
+  @asks.cancel(trader)
+}
+
+// Whether some buyer and some seller are both willing to trade at `price`.
+pub fn Book.crosses_at(self, price: Price) -> Bool {
+  @bids.orders.first() is some(bid)
+    and @asks.orders.first() is some(ask)
+    and ask.limit <= price <= bid.limit
+}
+
+// Trades the first bid with the first ask, for as many shares as both want.
+pub fn Book.cross(edit self, price: Price) -> Trade {
+  require @crosses_at(price)
+  claim @total_cash() == old @total_cash() and @total_shares() == old @total_shares()
+  claim result.price == price and @was_fair(result)
+
+  bid = @bids.orders[0]
+  ask = @asks.orders[0]
+  trade = Trade { bid, ask, price, shares: min(bid.shares, ask.shares) }
+  @bids.fill_first(trade.shares)
+  @asks.fill_first(trade.shares)
+  settle(edit @accounts, trade)
+  trade
+}
+
+fn settle(edit accounts: List<Account>, trade: Trade) {
+  cost = trade.price * trade.shares
+  accounts[trade.bid.trader].cash -= cost
+  accounts[trade.ask.trader].cash += cost
+  accounts[trade.ask.trader].shares -= trade.shares
+  accounts[trade.bid.trader].shares += trade.shares
+}
