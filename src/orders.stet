@@ -47,6 +47,10 @@ pub type Queue {
 
 pub fn Queue.new(side: Side) -> Queue { Queue { side } }
 
+pub fn Queue.shares_willing_at(self, price: Int) -> Int {
+  @orders.sum(order => if @side.accepts(order.limit, price) { order.shares } else { 0 })
+}
+
 pub fn Queue.cancel(edit self, trader: TraderId) {
   claim @side == old @side and @next_arrival == old @next_arrival
   claim @orders == (old @orders).filter(order => order.trader != trader)

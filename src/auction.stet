@@ -1,0 +1,84 @@
+// The single-price auction that ends a pause.
+import ./book { Book, Trade }
+import ./orders { Price }
+
+pub spec fn demand(book: Book, price: Int) -> Int {
+  book.bids.orders.sum(bid => if bid.limit >= price { bid.shares } else { 0 })
+}
+
+pub spec fn supply(book: Book, price: Int) -> Int {
+  book.asks.orders.sum(ask => if ask.limit <= price { ask.shares } else { 0 })
+}
+
+// The shares that would change hands if the auction chose this price.
+pub spec fn matched(book: Book, price: Int) -> Int { min(demand(book, price), supply(book, price)) }
+
+// The shares that are bid above `price`, less those that are offered at it or below. It never rises
+// with the price, and where it's positive, some buyer who'd pay more would be left waiting.
+fn upward_pressure(book: Book, price: Price) -> Int {
+  claim result == demand(book, price + 1) - supply(book, price)
+
+  book.bids.shares_willing_at(price + 1) - book.asks.shares_willing_at(price)
+}
+
+// Of the prices that fill every bid above them and every ask below, the nearest to `last_price`.
+fn clearing_price(book: Book, last_price: Price) -> Price {
+  claim demand(book, result + 1) <= supply(book, result)
+  claim supply(book, result - 1) <= demand(book, result)
+
+  var low = 1, high = Int.max_value()
+  while low < high {
+    invariant 1 <= low <= high
+    invariant supply(book, low - 1) <= demand(book, low)
+    invariant demand(book, high + 1) <= supply(book, high)
+
+    middle = low + (high - low) / 2
+    pressure = upward_pressure(book, middle)
+    if pressure > 0 or (pressure == 0 and middle < last_price) {
+      low = middle + 1
+    } else {
+      high = middle
+    }
+  }
+
+  low
+}
+
+// Trades all that can be traded at one price. That's nothing if no bid reaches an ask.
+pub fn run(edit book: Book, last_price: Price) -> List<Trade> {
+  claim every trade in result { trade.price == result[0].price and book.was_fair(trade) }
+  claim every other: Price {
+    matched(old book, other) <= result.sum(trade => trade.shares)
+  }
+
+  claim book.total_cash() == old book.total_cash()
+    and book.total_shares() == old book.total_shares()
+
+  price = clearing_price(book, last_price)
+  prove every other: Price { matched(book, other) <= matched(book, price) } by {
+    balance_matches_most(book, price, other)
+  }
+
+  var trades = List<Trade>()
+  while book.crosses_at(price) {
+    invariant every trade in trades { trade.price == price and book.was_fair(trade) }
+    invariant trades.sum(trade => trade.shares) + matched(book, price) == matched(old book, price)
+
+    trades.push(book.cross(price))
+  }
+
+  trades
+}
+
+// A higher price can only lose buyers, and a lower one sellers.
+proof fn balance_matches_most(book: Book, price: Int, other: Int) {
+  require demand(book, price + 1) <= supply(book, price)
+  require supply(book, price - 1) <= demand(book, price)
+  claim matched(book, other) <= matched(book, price)
+
+  if other > price {
+    prove demand(book, other) <= demand(book, price + 1) <= demand(book, price)
+  } else if other < price {
+    prove supply(book, other) <= supply(book, price - 1) <= supply(book, price)
+  }
+}
