@@ -1,0 +1,47 @@
+// A volatility rule, and the price band that it keeps as the market moves.
+import ./orders { Price }
+
+pub type Percent = Decimal(2)
+pub type BandPercent = Percent where it > 0, "must be above 0"
+pub type Ticks = Int where it >= 1
+
+pub data Rule {
+  band_percent: BandPercent,
+  pause_ticks: Ticks,
+
+  // The band follows the average price of this many ticks. With none, only a reopening moves it.
+  window_ticks: Ticks? = none,
+}
+
+pub type Band {
+  pub readonly rule: Rule,
+  pub readonly reference: Price,
+  window: Deque<Price>,
+  window_total: i128,
+}
+
+// The band just after an opening or a reopening at `price`. Earlier prices no longer count.
+pub fn Band.new(rule: Rule, price: Price) -> Band {
+  Band { rule, reference: price, window: Deque(), window_total: 0 }
+}
+
+pub fn Band.contains(self, price: Price) -> Bool {
+  // A percent's units are hundredths, so 10,000 of them are the whole reference.
+  claim result
+    == (@reference * (10_000 - @rule.band_percent.units)
+      <= price * 10_000
+      <= @reference * (10_000 + @rule.band_percent.units))
+
+  i128((price - @reference).abs()) * 10_000 <= i128(@reference) * @rule.band_percent.units
+}
+
+// Takes in the price at which a tick ended.
+pub fn Band.follow(edit self, price: Price) {
+  claim @rule == old @rule
+
+  length = @rule.window_ticks else return
+  @window.push_back(price)
+  @window_total += price
+  if @window.size > length and @window.pop_front() is some(oldest) { @window_total -= oldest }
+  @reference = Int(@window_total / @window.size)
+}
