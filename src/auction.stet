@@ -51,6 +51,7 @@ pub fn run(edit book: Book, last_price: Price) -> List<Trade> {
     matched(old book, other) <= result.sum(trade => trade.shares)
   }
 
+  claim not book.is_crossed()
   claim book.total_cash() == old book.total_cash()
     and book.total_shares() == old book.total_shares()
 
@@ -64,10 +65,26 @@ pub fn run(edit book: Book, last_price: Price) -> List<Trade> {
     invariant every trade in trades { trade.price == price and book.was_fair(trade) }
     invariant trades.sum(trade => trade.shares) + matched(book, price) == matched(old book, price)
 
-    trades.push(book.cross(price))
+    invariant demand(book, price + 1) <= supply(book, price)
+    invariant supply(book, price - 1) <= demand(book, price)
+
+    trades.push(cross_once(edit book, price))
   }
 
+  // The loop stops only when one side has run out at this price.
+  prove matched(book, price) == 0
   trades
+}
+
+// This is `Book.cross`, with what it does to demand and supply.
+fn cross_once(edit book: Book, price: Price) -> Trade {
+  require book.crosses_at(price)
+  claim demand(book, price) == demand(old book, price) - result.shares
+  claim supply(book, price) == supply(old book, price) - result.shares
+  claim demand(book, price + 1) == max(demand(old book, price + 1) - result.shares, 0)
+  claim supply(book, price - 1) == max(supply(old book, price - 1) - result.shares, 0)
+
+  book.cross(price)
 }
 
 // A higher price can only lose buyers, and a lower one sellers.

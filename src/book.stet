@@ -69,6 +69,11 @@ pub fn Book.cancel(edit self, trader: TraderId) {
   @asks.cancel(trader)
 }
 
+// Whether some buyer would pay what some seller asks.
+pub fn Book.is_crossed(self) -> Bool {
+  @asks.orders.first() is some(ask) and @crosses_at(ask.limit)
+}
+
 // Whether some buyer and some seller are both willing to trade at `price`.
 pub fn Book.crosses_at(self, price: Price) -> Bool {
   @bids.orders.first() is some(bid)
