@@ -1,0 +1,39 @@
+{
+  "seed": 1,
+  "runs": 200,
+  "ticks": 900,
+  "opening_price": 10000,
+  "fair_value": { "volatility_percent": 0.03, "news": [] },
+  "market_makers": [
+    {
+      "count": 12, "cash": 20000000, "shares": 1000, "active_percent": 50,
+      "order_shares": 50, "max_position": 500, "spread_percent": 0.2, "skew_percent": 0.1,
+      "lookback_ticks": 10, "widening": 0.3
+    }
+  ],
+  "trend_followers": [
+    {
+      "count": 40, "cash": 5000000, "shares": 400, "active_percent": 10,
+      "order_shares": 30, "lookback_ticks": 15, "threshold_percent": 1.5, "reach_percent": 0.5
+    }
+  ],
+  "value_buyers": [
+    {
+      "count": 120, "cash": 20000000, "shares": 500, "active_percent": 2,
+      "order_shares": 80, "margin_percent": 1.5, "error_percent": 2
+    }
+  ],
+  "seller": {
+    "shares": 30000, "start_tick": 150, "shares_per_tick": 400, "reach_percent": 2,
+    "catches_up": false
+  },
+  "rules": [
+    { "name": "tight, brief", "band_percent": 2, "pause_ticks": 3 },
+    { "name": "tight, long", "band_percent": 2, "pause_ticks": 40 },
+    { "name": "wide, brief", "band_percent": 7, "pause_ticks": 3 },
+    { "name": "wide, long", "band_percent": 7, "pause_ticks": 40 },
+    { "name": "moving", "band_percent": 3, "pause_ticks": 20, "window_ticks": 30 }
+  ],
+  "depth_within_percent": 2,
+  "repeat_within_ticks": 20
+}

@@ -1,0 +1,99 @@
+// The file in which an engineer describes the traders, the fair value and the rules to compare.
+import format
+import json { Json }
+import ./band { BandPercent, Percent, Rule, Ticks }
+import ./orders { Price }
+import ./traders { MarketMaker, Seller, TrendFollower, ValueBuyer }
+
+pub const example: Str = embed "../scenarios/flash-crash.json"
+
+// The name of the market with no rule, which every rule is compared with.
+pub const baseline_name = "none"
+
+pub type RunCount = Int where it >= 1
+type Chance = Percent where 0 <= it <= 100
+type Volatility = Decimal(4) where 0 <= it < 100
+type Jump = Percent where it > -100, "must be above -100"
+type Name = Text where not it.is_blank(), "can't be blank"
+
+pub data Scenario is Json {
+  seed: Int = 1,
+  runs: RunCount = 100,
+  ticks: Ticks,
+  opening_price: Price,
+  fair_value: FairValue,
+  market_makers: List<Population<MarketMaker>> = [],
+  trend_followers: List<Population<TrendFollower>> = [],
+  value_buyers: List<Population<ValueBuyer>> = [],
+  seller: Seller,
+  rules: List<NamedRule>,
+  depth_within_percent: BandPercent = 2,
+  repeat_within_ticks: Size = 20,
+}
+
+// The fair value starts at the opening price, takes a random step each tick, and jumps on news.
+pub data FairValue { volatility_percent: Volatility, news: List<News> = [] }
+pub data News { tick: Size, change_percent: Jump }
+
+pub data Population<T> { group: format.Flat<Group>, behavior: format.Flat<T> }
+
+// `cash` and `shares` are each trader's own. `active_percent` is its chance of a turn in a tick.
+pub data Group { count: Size, cash: Size, shares: Size, active_percent: Chance }
+
+pub data NamedRule { name: Name, rule: format.Flat<Rule> }
+
+pub data Invalid { message: Text }
+
+pub fn parse(text: Str) -> Scenario {
+  scenario = json.decode_strict<Scenario>(text) catch e { fail Invalid { message: "{e}" } }
+
+  scenario.check_schedule()
+  scenario.check_names()
+  scenario.check_totals()
+  scenario
+}
+
+fn Scenario.check_schedule(self) {
+  if @seller.start_tick >= @ticks {
+    fail Invalid { message: "the seller's start_tick must be below ticks" }
+  }
+
+  if @fair_value.news.any(news => news.tick >= @ticks) {
+    fail Invalid { message: "the tick of any news must be below ticks" }
+  }
+}
+
+fn Scenario.check_names(self) {
+  var names = Set<Text>()
+  for named in @rules {
+    if named.name == baseline_name {
+      fail Invalid { message: "the name \"{baseline_name}\" is kept for the market with no rule" }
+    }
+
+    if names.has(named.name) {
+      fail Invalid { message: "two rules are named \"{named.name}\"" }
+    }
+
+    names.add(named.name)
+  }
+}
+
+// The totals never change, so if they fit in an Int, so does every account and every payment.
+fn Scenario.check_totals(self) {
+  groups = groups_of(@market_makers) + groups_of(@trend_followers) + groups_of(@value_buyers)
+  var cash = 0, shares: Int = @seller.shares
+  for group in groups {
+    cash = add_each(cash, group.count, group.cash)
+      else fail Invalid { message: "the total of cash doesn't fit in 64 bits" }
+    shares = add_each(shares, group.count, group.shares)
+      else fail Invalid { message: "the total of shares doesn't fit in 64 bits" }
+  }
+}
+
+fn groups_of<T>(populations: [Population<T>]) -> List<Group> {
+  populations.map(population => population.group.value)
+}
+
+fn add_each(total: Int, count: Int, amount: Int) -> Int? {
+  total.checked_add(try count.checked_mul(amount))
+}
