@@ -11,10 +11,10 @@ pub const example: Str = embed "../scenarios/flash-crash.json"
 pub const baseline_name = "none"
 
 pub type RunCount = Int where it >= 1
-type Chance = Percent where 0 <= it <= 100
-type Volatility = Decimal(4) where 0 <= it < 100
-type Jump = Percent where it > -100, "must be above -100"
-type Name = Text where not it.is_blank(), "can't be blank"
+pub type Chance = Percent where 0 <= it <= 100
+pub type Volatility = Decimal(4) where 0 <= it < 100
+pub type Jump = Percent where it > -100, "must be above -100"
+pub type Name = Text where not it.is_blank(), "can't be blank"
 
 pub data Scenario is Json {
   seed: Int = 1,

@@ -1,0 +1,95 @@
+// All that a seed decides: the fair value's path, who gets a turn, in what order and with what
+// luck. It never sees the market or the rule, so every rule meets the same world.
+import random
+import ./book { Account }
+import ./orders { TraderId }
+import ./scenario { FairValue, Population, Scenario }
+import ./traders { MarketMaker, Seller, TrendFollower, ValueBuyer, fraction }
+
+pub type Strategy =
+  | market_maker(MarketMaker)
+  | trend_follower(TrendFollower)
+  | value_buyer(ValueBuyer)
+  | seller(Seller)
+
+pub data Trader { strategy: Strategy, opening_account: Account, turn_chance: F64 }
+
+pub const seller_id = 0
+
+pub type World {
+  pub readonly traders: List<Trader>,
+  pub readonly fair_value: F64,
+  path: FairValue,
+
+  // These are apart so that a change to the traders leaves the fair value's path as it was.
+  value_rng: random.Rng,
+  turn_rng: random.Rng,
+}
+
+pub data Draw { trader: TraderId, luck: F64 }
+
+// The fair value has gone where no price could follow it.
+pub data FairValueOutOfRange { tick: Size }
+
+pub fn World.new(scenario: Scenario, run: Int) -> World {
+  seller = Trader {
+    strategy: :seller(scenario.seller),
+    opening_account: Account { cash: 0, shares: scenario.seller.shares },
+    turn_chance: 1.0,
+  }
+
+  var everyone: List<Trader> = [seller]
+  enroll(edit everyone, scenario.market_makers, maker => :market_maker(maker))
+  enroll(edit everyone, scenario.trend_followers, follower => :trend_follower(follower))
+  enroll(edit everyone, scenario.value_buyers, buyer => :value_buyer(buyer))
+
+  var seeds = random.stream(scenario.seed, run)
+  World {
+    traders: everyone,
+    fair_value: F64(scenario.opening_price),
+    path: scenario.fair_value,
+    value_rng: random.new(seeds.next()),
+    turn_rng: random.new(seeds.next()),
+  }
+}
+
+fn enroll<T>(
+  edit everyone: List<Trader>,
+  populations: [Population<T>],
+  strategy_of: fn(T) -> Strategy,
+) {
+  for population in populations {
+    group = population.group.value
+    trader = Trader {
+      strategy: strategy_of(population.behavior.value),
+      opening_account: Account { cash: group.cash, shares: group.shares },
+      turn_chance: fraction(group.active_percent),
+    }
+
+    everyone.grow_by(group.count, trader)
+  }
+}
+
+// Moves the fair value, and returns this tick's turns in the order in which they're taken.
+pub fn World.advance(edit self, tick: Size) -> List<Draw> {
+  @move_fair_value(tick)
+  var draws = List<Draw>()
+  for id, trader in @traders {
+    if @turn_rng.chance(trader.turn_chance) {
+      draws.push(Draw { trader: id, luck: 2.0 * @turn_rng.float() - 1.0 })
+    }
+  }
+
+  @turn_rng.shuffle(edit draws)
+  draws
+}
+
+fn World.move_fair_value(edit self, tick: Size) {
+  volatility = F64(@path.volatility_percent.units) / 1_000_000.0
+  @fair_value *= (volatility * @value_rng.normal()).exp()
+  for news in @path.news {
+    if news.tick == tick { @fair_value *= 1.0 + fraction(news.change_percent) }
+  }
+
+  if @fair_value.round().to_int(low: 1) is none { fail FairValueOutOfRange { tick } }
+}
