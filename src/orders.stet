@@ -51,6 +51,14 @@ pub fn Queue.shares_willing_at(self, price: Int) -> Int {
   @orders.sum(order => if @side.accepts(order.limit, price) { order.shares } else { 0 })
 }
 
+// The shares that are waiting at `price` or better, or at most `distance` short of it.
+pub fn Queue.depth(self, price: Price, distance: Int) -> Int {
+  @orders.sum(order => {
+    shortfall = if @side == :buy { price - order.limit } else { order.limit - price }
+    if shortfall <= distance { order.shares } else { 0 }
+  })
+}
+
 pub fn Queue.cancel(edit self, trader: TraderId) {
   claim @side == old @side and @next_arrival == old @next_arrival
   claim @orders == (old @orders).filter(order => order.trader != trader)

@@ -35,3 +35,8 @@ test "canceling removes only that trader's order" {
   queue.cancel(7)
   expect queue.traders() == [0, 2]
 }
+
+test "depth counts the orders near the price, and those past it" {
+  expect queue_of(:buy, [97, 98, 100, 110]).depth(100, 2) == 30
+  expect queue_of(:sell, [103, 102, 90]).depth(100, 2) == 20
+}

@@ -1,9 +1,9 @@
 // The file in which an engineer describes the traders, the fair value and the rules to compare.
 import format
 import json { Json }
-import ./band { BandPercent, Percent, Rule, Ticks }
+import ./band { Percent, Rule, Ticks }
 import ./orders { Price }
-import ./traders { MarketMaker, Seller, TrendFollower, ValueBuyer }
+import ./traders { MarketMaker, Offset, Seller, TrendFollower, ValueBuyer }
 
 pub const example: Str = embed "../scenarios/flash-crash.json"
 
@@ -27,7 +27,7 @@ pub data Scenario is Json {
   value_buyers: List<Population<ValueBuyer>> = [],
   seller: Seller,
   rules: List<NamedRule>,
-  depth_within_percent: BandPercent = 2,
+  depth_within_percent: Offset = 2,
   repeat_within_ticks: Size = 20,
 }
 

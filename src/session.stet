@@ -1,0 +1,110 @@
+// Plays one run of a scenario under one rule.
+import ./band { Rule }
+import ./book { Trade }
+import ./exchange { Exchange }
+import ./orders { Price }
+import ./scenario { Scenario }
+import ./traders { Decision, Turn }
+import ./world { Draw, World, seller_id }
+
+// The market as a tick ended.
+pub data Sample {
+  fair_value: F64,
+  price: Price,
+  low: Price,  // The lowest that the price was during the tick.
+  state: State,
+  bid_depth: Int,
+  ask_depth: Int,
+  unsold: Int,
+}
+
+// The first tick of a pause has its own state, since a pause can begin in the tick that ends
+// another.
+pub type State = open | pausing | paused
+
+type Session { world: World, market: Exchange, past_prices: List<Price> = [], low: Price }
+
+// Returns a sample for each tick.
+pub fn play(scenario: Scenario, rule: Rule?, run: Int) -> List<Sample> {
+  var session = Session(scenario, rule, run), samples = List<Sample>()
+  for tick in 0..scenario.ticks {
+    session.play_tick(tick)
+    samples.push(session.sample(scenario.depth_within_percent))
+  }
+
+  samples
+}
+
+fn Session.new(scenario: Scenario, rule: Rule?, run: Int) -> Session {
+  world = World(scenario, run)
+  accounts = world.traders.map(trader => trader.opening_account)
+  Session {
+    world,
+    market: Exchange(accounts, rule, scenario.opening_price),
+    low: scenario.opening_price,
+  }
+}
+
+fn Session.play_tick(edit self, tick: Size) {
+  claim @market.book.total_cash() == old @market.book.total_cash()
+  claim @market.book.total_shares() == old @market.book.total_shares()
+
+  // Whatever the traders do in a tick that's inside a pause, no account changes.
+  claim if old @market.ticks_to_reopening > 1 { @market.book.accounts == old @market.book.accounts }
+
+  @low = @market.last_price
+  @past_prices.push(@market.last_price)
+  @note(@market.next_tick())
+  for draw in @world.advance(tick) { @take_turn(draw, tick) }
+}
+
+fn Session.take_turn(edit self, draw: Draw, tick: Size) {
+  decision = @decide(draw, tick)
+  @market.cancel(draw.trader)
+  if decision.bid is some(order) { @note(@market.submit(order)) }
+  if decision.ask is some(order) { @note(@market.submit(order)) }
+}
+
+fn Session.decide(self, draw: Draw, tick: Size) -> Decision {
+  trader = @world.traders[draw.trader]
+  account = @market.book.accounts[draw.trader]
+  turn = Turn {
+    trader: draw.trader,
+    account,
+    position: account.shares - trader.opening_account.shares,
+    last_price: @market.last_price,
+    past_prices: @past_prices,
+    luck: draw.luck,
+  }
+
+  match trader.strategy {
+    :market_maker(maker) => maker.decide(turn)
+    :trend_follower(follower) => follower.decide(turn)
+    :value_buyer(buyer) => buyer.decide(turn, @world.fair_value)
+    :seller(seller) => seller.decide(turn, tick)
+  }
+}
+
+fn Session.note(edit self, trades: [Trade]) {
+  for trade in trades { @low = min(@low, trade.price) }
+}
+
+fn Session.sample(self, depth_within_percent: traders.Offset) -> Sample {
+  price = @market.last_price
+  distance =
+    price.mul_div(depth_within_percent.units, 10_000, :down) else panic("it's less than the price")
+  Sample {
+    fair_value: @world.fair_value,
+    price,
+    low: @low,
+    state: state_of(@market),
+    bid_depth: @market.book.bids.depth(price, distance),
+    ask_depth: @market.book.asks.depth(price, distance),
+    unsold: @market.book.accounts[seller_id].shares,
+  }
+}
+
+fn state_of(market: Exchange) -> State {
+  if not market.is_paused() { return :open }
+  if market.ticks_to_reopening == market.band?.rule.pause_ticks { :pausing } else { :paused }
+}
