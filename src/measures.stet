@@ -1,0 +1,75 @@
+// Boils a session down to the numbers by which rules are compared.
+import ./scenario { Scenario }
+import ./session { Sample }
+
+// Pauses are counted over the whole session, and the rest from the seller's first tick on.
+pub data Measures {
+  price_error: F64,  // The average distance of the price from the fair value, as a fraction of it.
+  fall: F64,         // From the price before the sale to the lowest after, as a fraction.
+  fall_ticks: Int,   // How long nine tenths of that fall took.
+  bid_depth: F64,
+  ask_depth: F64,
+  thinnest_bids: Int,
+  pauses: Pauses,
+  unsold: F64,  // The fraction of the sale that was left at the close.
+  closed_paused: Bool,
+}
+
+pub data Pauses { count: Int = 0, repeats: Int = 0, ticks: Int = 0 }
+
+pub fn measure(scenario: Scenario, samples: [Sample]) -> Measures {
+  require scenario.seller.start_tick < samples.size
+
+  start = scenario.seller.start_tick
+  sale = samples[start..]
+  price_before = if start == 0 { scenario.opening_price } else { samples[start - 1].price }
+  low = sale.map(sample => sample.low).min() else panic("the sale has a tick")
+  drop = F64(price_before - low)
+  close = samples[samples.size - 1]
+
+  Measures {
+    price_error: mean(sale, sample => (F64(sample.price) / sample.fair_value - 1.0).abs()),
+    fall: drop / F64(price_before),
+
+    // The very lowest tick would be a poor measure, since a price that stays down wanders.
+    fall_ticks: sale.find_where(sample => F64(price_before - sample.low) >= 0.9 * drop)
+      else panic("some tick has the low"),
+    bid_depth: mean(sale, sample => F64(sample.bid_depth)),
+    ask_depth: mean(sale, sample => F64(sample.ask_depth)),
+    thinnest_bids: sale.map(sample => sample.bid_depth).min() else panic("the sale has a tick"),
+    pauses: count_pauses(samples.map(sample => sample.state), scenario.repeat_within_ticks),
+    unsold: if close.unsold == 0 { 0.0 } else { F64(close.unsold) / F64(scenario.seller.shares) },
+    closed_paused: close.state != :open,
+  }
+}
+
+// A pause is a repeat if it begins at most `repeat_within` ticks after a reopening.
+fn count_pauses(states: [session.State], repeat_within: Size) -> Pauses {
+  claim result.count == states.count(state => state == :pausing)
+  claim result.ticks == states.count(state => state != :open)
+  claim 0 <= result.repeats <= result.count
+
+  var pauses = Pauses {}, reopening_tick: Int? = none
+  for tick, state in states {
+    if state == :open { continue }
+    if state == :pausing {
+      pauses.count += 1
+      if reopening_tick is some(reopened) and tick - reopened <= repeat_within {
+        pauses.repeats += 1
+      }
+    }
+
+    pauses.ticks += 1
+    reopening_tick = tick + 1
+  }
+
+  pauses
+}
+
+pub fn mean<T>(items: [T], value_of: fn(T) -> F64) -> F64 {
+  require not items.is_empty()
+
+  var total = 0.0
+  for item in items { total += value_of(item) }
+  total / F64(items.size)
+}

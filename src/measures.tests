@@ -1,0 +1,35 @@
+import ./band { Rule }
+import ./fixtures
+
+fn measure_tiny(pause_ticks: band.Ticks) -> Measures {
+  tiny = scenario.parse(fixtures.tiny)
+  measure(tiny, session.play(tiny, Rule { band_percent: 5, pause_ticks }, 1))
+}
+
+test "a sale that's held for two ticks, and then falls by a tenth" {
+  measures = measure_tiny(2)
+  expect measures.price_error.to_fixed(6) == "0.050000"
+  expect measures.fall == 0.1 and measures.fall_ticks == 2
+  expect measures.bid_depth == 5.0 and measures.ask_depth == 10.0 and measures.thinnest_bids == 0
+  expect measures.pauses == Pauses { count: 1, ticks: 2 }
+  expect measures.unsold == 0.0 and not measures.closed_paused
+}
+
+test "a pause that outlasts the session leaves the sale undone" {
+  measures = measure_tiny(1000)
+  expect measures.fall == 0.0 and measures.fall_ticks == 0 and measures.thinnest_bids == 10
+  expect measures.unsold == 1.0 and measures.closed_paused
+}
+
+test "a sale at the first tick falls from the opening price" {
+  early = scenario.parse(
+    fixtures.tiny.replace(`"start_tick": 1`, `"start_tick": 0`).replace(": 20}", ": 10}")
+  )
+  expect measure(early, session.play(early, none, 1)).fall == 0.1
+}
+
+test "a pause is a repeat only if it comes soon after a reopening" {
+  states: List<session.State> = [:pausing, :paused, :pausing, :open, :open, :pausing]
+  expect count_pauses(states, each(0, 1)) == Pauses { count: 3, repeats: 1, ticks: 4 }
+  expect count_pauses(states, 2).repeats == 2
+}
