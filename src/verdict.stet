@@ -1,0 +1,80 @@
+// Judges whether a rule calmed the market or postponed its fall, by pairing each of its runs with
+// the same run under no rule.
+import ./measures { Measures, mean }
+
+pub table Verdict | label: Str        | meaning: Str {
+  never_pauses    | "never pauses"    | "no price left its band"
+  too_few_runs    | "too few runs"    | "one run can't tell a rule's effect from chance"
+  deepens         | "deepens"         | "the price falls further"
+  holds_back      | "postpones"       | "the close more often finds the market paused, or the sale unfinished"
+  calms           | "calms"           | "the price falls less, and is no further from the fair value"
+  postpones       | "postpones"       | "the fall still comes, only later"
+  misprices       | "mixed"           | "the price falls less, but is further from the fair value"
+  unclear         | "no clear effect" | "the fall is neither clearly smaller nor clearly later"
+}
+
+type Change = lower | same | higher
+
+pub fn judge(baseline: [Measures], ruled: [Measures]) -> Verdict {
+  require baseline.size == ruled.size
+
+  if ruled.all(run => run.pauses.count == 0) { return :never_pauses }
+  if ruled.size < 2 { return :too_few_runs }
+
+  pairs = Pairs { baseline, ruled }
+  is_held_back = pairs.change(0.1, run => run.unsold) == :higher
+    or pairs.change(0.1, run => if run.closed_paused { 1.0 } else { 0.0 }) == :higher
+
+  weigh(
+    pairs.relative_change(run => run.fall),
+    is_held_back,
+    pairs.relative_change(run => run.price_error),
+    pairs.relative_change(run => F64(run.fall_ticks)),
+  )
+}
+
+table weigh(fall: Change, is_held_back: Bool, price_error: Change, fall_ticks: Change) -> Verdict {
+  :higher | _    | _               | _       => :deepens
+  _       | true | _               | _       => :holds_back
+  :lower  | _    | :lower or :same | _       => :calms
+  :lower  | _    | :higher         | _       => :misprices
+  :same   | _    | _               | :higher => :postpones
+  :same   | _    | _               | _       => :unclear
+}
+
+// A rule can't earn "calms" by keeping the market shut, or the price wrong.
+proof fn calm_is_earned(fall: Change, is_held_back: Bool, price_error: Change, fall_ticks: Change) {
+  claim (weigh(fall, is_held_back, price_error, fall_ticks) == :calms)
+    == (fall == :lower and not is_held_back and price_error != :higher)
+}
+
+type Pairs { baseline: [Measures], ruled: [Measures] }
+
+// A change counts only if it's more than a tenth of the figure under no rule.
+fn Pairs.relative_change(self, value_of: fn(Measures) -> F64) -> Change {
+  @change(0.1 * mean(@baseline, value_of), value_of)
+}
+
+// A change counts only if it's more than `least`, and its 95% confidence interval leaves out zero.
+fn Pairs.change(self, least: F64, value_of: fn(Measures) -> F64) -> Change {
+  differences = List.filled_by(@ruled.size, run => value_of(@ruled[run]) - value_of(@baseline[run]))
+  average = mean(differences, difference => difference)
+  degrees_of_freedom = differences.size - 1
+  squares = mean(differences, difference => (difference - average).powi(2))
+  margin = student_t(degrees_of_freedom) * (squares / F64(degrees_of_freedom)).sqrt()
+  if average.abs() <= max(least, margin) { return :same }
+  if average < 0.0 { :lower } else { :higher }
+}
+
+// The two-sided 95% points of Student's t distribution. A range has its largest, rounded up.
+table student_t(degrees_of_freedom: Int) -> F64 {
+  1       => 12.71
+  2       => 4.31
+  3       => 3.19
+  4       => 2.78
+  5..=6   => 2.58
+  7..=9   => 2.37
+  10..=19 => 2.23
+  20..=60 => 2.09
+  else    => 2.0
+}
