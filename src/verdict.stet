@@ -13,7 +13,7 @@ pub table Verdict | label: Str        | meaning: Str {
   unclear         | "no clear effect" | "the fall is neither clearly smaller nor clearly later"
 }
 
-type Change = lower | same | higher
+pub type Change = lower | same | higher
 
 pub fn judge(baseline: [Measures], ruled: [Measures]) -> Verdict {
   require baseline.size == ruled.size
@@ -43,7 +43,12 @@ table weigh(fall: Change, is_held_back: Bool, price_error: Change, fall_ticks: C
 }
 
 // A rule can't earn "calms" by keeping the market shut, or the price wrong.
-proof fn calm_is_earned(fall: Change, is_held_back: Bool, price_error: Change, fall_ticks: Change) {
+pub proof fn calm_is_earned(
+  fall: Change,
+  is_held_back: Bool,
+  price_error: Change,
+  fall_ticks: Change,
+) {
   claim (weigh(fall, is_held_back, price_error, fall_ticks) == :calms)
     == (fall == :lower and not is_held_back and price_error != :higher)
 }

@@ -1,0 +1,88 @@
+// The comparison, as text for a terminal.
+import unicode
+import ./band { Rule }
+import ./comparison { Comparison, Outcome }
+import ./measures { Measures, mean }
+import ./scenario { Scenario }
+import ./verdict
+
+pub fn render(scenario: Scenario, comparison: Comparison) -> Text {
+  outcomes = comparison.outcomes()
+  sections: List<Text> = [
+    heading(scenario),
+    price_table(outcomes),
+    pause_table(outcomes),
+    verdicts(comparison),
+  ]
+  sections.join("\n")
+}
+
+fn heading(scenario: Scenario) -> Text {
+  runs = scenario.runs.with_noun("run", "runs")
+  ticks = scenario.ticks.with_noun("tick", "ticks")
+  shares = scenario.seller.shares.with_noun("share", "shares")
+  "Averages of {runs} of {ticks}, from seed {scenario.seed}.\n"
+    + "The sale of {shares} begins at tick {scenario.seller.start_tick}.\n"
+}
+
+fn price_table(outcomes: [Outcome]) -> Text {
+  titles: List<Text> = [
+    "rule", "price error", "fall", "fall ticks", "bid depth", "thinnest", "ask depth",
+  ]
+  rows = outcomes.map(price_row)
+  unicode.format_table([titles] + rows, [:left, :right, :right, :right, :right, :right, :right])
+}
+
+fn price_row(outcome: Outcome) -> List<Text> {
+  [
+    outcome.name,
+    percent(outcome, run => run.price_error),
+    percent(outcome, run => run.fall),
+    number(outcome, 0, run => F64(run.fall_ticks)),
+    number(outcome, 0, run => run.bid_depth),
+    number(outcome, 0, run => F64(run.thinnest_bids)),
+    number(outcome, 0, run => run.ask_depth),
+  ]
+}
+
+fn pause_table(outcomes: [Outcome]) -> Text {
+  titles: List<Text> = ["rule", "band / pause", "pauses", "repeats", "ticks paused", "unsold"]
+  rows = outcomes.map(pause_row)
+  unicode.format_table([titles] + rows, [:left, :left, :right, :right, :right, :right])
+}
+
+fn pause_row(outcome: Outcome) -> List<Text> {
+  [
+    outcome.name,
+    outcome.rule.map(describe) else "-",
+    number(outcome, 2, run => F64(run.pauses.count)),
+    number(outcome, 2, run => F64(run.pauses.repeats)),
+    number(outcome, 0, run => F64(run.pauses.ticks)),
+    percent(outcome, run => run.unsold),
+  ]
+}
+
+fn describe(rule: Rule) -> Text {
+  window = rule.window_ticks.map(ticks => " over {ticks}") else ""
+  "{rule.band_percent.text().without_trailing_zeros()}%{window} / {rule.pause_ticks}"
+}
+
+fn verdicts(comparison: Comparison) -> Text {
+  if comparison.ruled.is_empty() { return "The scenario has no rules to compare.\n" }
+
+  var rows = List<List<Text>>()
+  for outcome in comparison.ruled {
+    finding = verdict.judge(comparison.baseline.runs, outcome.runs)
+    rows.push([outcome.name, "{finding.label}: {finding.meaning}"])
+  }
+
+  "Against the same runs with no rule:\n" + unicode.format_table(rows, [])
+}
+
+fn percent(outcome: Outcome, value_of: fn(Measures) -> F64) -> Text {
+  number(outcome, 2, run => 100.0 * value_of(run)) + "%"
+}
+
+fn number(outcome: Outcome, places: Int, value_of: fn(Measures) -> F64) -> Text {
+  mean(outcome.runs, value_of).to_fixed(places).with_commas()
+}
