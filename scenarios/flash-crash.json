@@ -1,7 +1,7 @@
 {
   "seed": 1,
   "runs": 200,
-  "ticks": 900,
+  "ticks": 600,
   "opening_price": 10000,
   "fair_value": { "volatility_percent": 0.03, "news": [] },
   "market_makers": [
@@ -13,8 +13,8 @@
   ],
   "trend_followers": [
     {
-      "count": 40, "cash": 5000000, "shares": 400, "active_percent": 10,
-      "order_shares": 30, "lookback_ticks": 15, "threshold_percent": 1.5, "reach_percent": 0.5
+      "count": 40, "cash": 5000000, "shares": 150, "active_percent": 10,
+      "order_shares": 30, "lookback_ticks": 15, "threshold_percent": 1.5, "reach_percent": 0.2
     }
   ],
   "value_buyers": [
@@ -24,8 +24,8 @@
     }
   ],
   "seller": {
-    "shares": 30000, "start_tick": 150, "shares_per_tick": 400, "reach_percent": 2,
-    "catches_up": false
+    "shares": 20000, "start_tick": 150, "shares_per_tick": 400, "reach_percent": 1,
+    "catches_up": true
   },
   "rules": [
     { "name": "tight, brief", "band_percent": 2, "pause_ticks": 3 },

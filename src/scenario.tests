@@ -14,7 +14,7 @@ test "the example is read" {
 test "a misspelled or missing field is refused, with its place" {
   expect refusal("window_ticks", "windw_ticks")
     == `"rules[4]": line 35: windw_ticks isn't allowed here. Did you mean window_ticks?`
-  expect refusal(`"ticks": 900,`, "") == `"ticks": is needed`
+  expect refusal(`"ticks": 600,`, "") == `"ticks": is needed`
 }
 
 test "a number outside its range is refused" {
@@ -26,15 +26,15 @@ test "a number outside its range is refused" {
     == `"trend_followers[0].cash": must be a whole number`
   expect refusal(`"count": 12,`, `"count": -1,`)
     == `"market_makers[0].count": must be at least 0, and not too large`
-  expect refusal(`"reach_percent": 2`, `"reach_percent": 100`)
+  expect refusal(`"reach_percent": 1`, `"reach_percent": 100`)
     == `"seller.reach_percent": must be at least 0 and less than 100`
 }
 
 test "nothing may be scheduled after the close" {
-  expect refusal(`"start_tick": 150`, `"start_tick": 899`) == "accepted"
-  expect refusal(`"start_tick": 150`, `"start_tick": 900`)
+  expect refusal(`"start_tick": 150`, `"start_tick": 599`) == "accepted"
+  expect refusal(`"start_tick": 150`, `"start_tick": 600`)
     == "the seller's start_tick must be below ticks"
-  expect refusal("[]", `[{"tick": 900, "change_percent": -5}]`)
+  expect refusal("[]", `[{"tick": 600, "change_percent": -5}]`)
     == "the tick of any news must be below ticks"
 }
 

@@ -1,10 +1,21 @@
 #!/bin/sh
-# Runs the built program, $PROGRAM, on its own example at full size.
+# Runs the built program, $PROGRAM, on the two scenarios at full size.
 set -e
 
-"$PROGRAM" example > crash.json
-"$PROGRAM" compare crash.json > first
+scenarios=$(dirname "$0")/../scenarios
+
+expect_line() {
+  grep -q -- "$2" "$1" || { echo "expected '$2' in:"; cat "$1"; exit 1; }
+}
+
+# When the fair value holds, a long pause gives buyers the time to arrive.
+"$PROGRAM" compare "$scenarios/flash-crash.json" > crash
+expect_line crash '^tight, long  *calms'
+
+# When the fair value falls too, the same pause can only put the fall off.
+"$PROGRAM" compare "$scenarios/bad-news.json" > news
+expect_line news '^tight, long  *postpones'
 
 # However the runs are shared among the cores, a seed gives one report.
-"$PROGRAM" compare - < crash.json > second
-cmp first second
+"$PROGRAM" example | "$PROGRAM" compare - > again
+cmp crash again
