@@ -1,11 +1,12 @@
 // Runs a scenario under each of its rules, and under none.
 import parallel
 import ./band { Rule }
+import ./chart { Column }
 import ./measures { Measures }
 import ./scenario { Scenario, baseline_name }
 import ./session
 
-pub data Outcome { name: Text, rule: Rule?, runs: List<Measures> }
+pub data Outcome { name: Text, rule: Rule?, runs: List<Measures>, course: List<Column> }
 pub data Comparison { baseline: Outcome, ruled: List<Outcome> }
 
 pub fn compare(scenario: Scenario) -> Comparison {
@@ -15,13 +16,22 @@ pub fn compare(scenario: Scenario) -> Comparison {
   }
 }
 
+// All that is kept of one run.
+data Summary { measures: Measures, columns: List<Column> }
+
 // Runs are numbered from 1.
 fn outcome_of(scenario: Scenario, name: Str, rule: Rule?) -> Outcome {
-  runs = parallel.filled_by(
-    scenario.runs,
-    index => measures.measure(scenario, session.play(scenario, rule, index + 1)),
-  )
-  Outcome { name, rule, runs }
+  summaries = parallel.filled_by(scenario.runs, index => {
+    samples = session.play(scenario, rule, index + 1)
+    Summary { measures: measures.measure(scenario, samples), columns: chart.columns_of(samples) }
+  })
+
+  Outcome {
+    name,
+    rule,
+    runs: summaries.map(summary => summary.measures),
+    course: chart.average(summaries.map(summary => summary.columns)),
+  }
 }
 
 pub fn Comparison.outcomes(self) -> List<Outcome> { [@baseline] + @ruled }

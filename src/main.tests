@@ -20,6 +20,13 @@ const tiny_report = """
   tight  5% / 2          1.00     0.00             2   0.00%
   wide   10% / 2         0.00     0.00             0   0.00%
 
+  Price from open to close, ▁ 90 to █ 100. Paused: = mostly, - at times.
+  fair value  █████
+  none        █▁▁▁▁
+  tight       ███▁▁
+               ==
+  wide        █▁▁▁▁
+
   Against the same runs with no rule:
   tight  postpones: the fall still comes, only later
   wide   never pauses: no price left its band

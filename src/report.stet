@@ -1,6 +1,7 @@
 // The comparison, as text for a terminal.
 import unicode
 import ./band { Rule }
+import ./chart
 import ./comparison { Comparison, Outcome }
 import ./measures { Measures, mean }
 import ./scenario { Scenario }
@@ -12,6 +13,7 @@ pub fn render(scenario: Scenario, comparison: Comparison) -> Text {
     heading(scenario),
     price_table(outcomes),
     pause_table(outcomes),
+    chart.draw(outcomes.map(outcome => chart.Line { name: outcome.name, columns: outcome.course })),
     verdicts(comparison),
   ]
   sections.join("\n")
