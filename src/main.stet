@@ -5,19 +5,29 @@ import system
 import ./comparison
 import ./report
 import ./scenario { Scenario }
+import ./session
+import ./timeline
 import ./world
 
 // Tries price bands and trading pauses on invented traders, through a sudden sale.
 type Command =
   | example                                     // print a scenario to start from
   | compare(scenario: cli.FileOrDash, Compare)  // compare a scenario's rules
+  | replay(scenario: cli.FileOrDash, Replay)    // print one run, tick by tick, as CSV
 
 data Compare {
   seed: Int?,                // use this seed in place of the scenario's
   runs: scenario.RunCount?,  // use this number of runs in place of the scenario's
 }
 
+data Replay {
+  rule: Text = scenario.baseline_name,  // the name of the rule
+  seed: Int?,                           // use this seed in place of the scenario's
+  run: scenario.RunCount = 1,           // which of that seed's runs
+}
+
 Command is cli.Cli
+Replay is cli.Cli { rule as "--rule NAME" }
 
 fn load(file: cli.FileOrDash, seed: Int?) -> Scenario {
   bytes = io.reader_or_stdin(file.path()).read_all()
@@ -34,6 +44,10 @@ fn output_of(command: Command) -> Text {
       if options.runs is some(runs) { chosen.runs = runs }
       report.render(chosen, comparison.compare(chosen))
     }
+    :replay(file, options) => {
+      chosen = load(file, options.seed)
+      timeline.render(session.play(chosen, chosen.rule_named(options.rule), options.run))
+    }
   }
 }
 
@@ -48,6 +62,7 @@ fn main() -> u8 {
       scenario.Invalid(invalid) => report_error(1, "bad scenario: {invalid.message}")
       world.FairValueOutOfRange(when) =>
         report_error(1, "the fair value left the range of prices at tick {when.tick}")
+      scenario.NoSuchRule(rule) => report_error(2, "no rule is named \"{rule.name}\"")
       io.Error(reason) => report_error(2, "{reason}")
     }
   }

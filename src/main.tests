@@ -42,6 +42,23 @@ test "compare reports on a file, or on standard input" with scenarios {
   })
 }
 
+const tight_timeline = """
+  tick,fair_value,price,low,state,bid_depth,ask_depth,unsold
+  0,100.00,100,100,open,10,0,10
+  1,100.00,100,100,pausing,10,10,10
+  2,100.00,100,100,paused,10,10,10
+  3,100.00,90,90,open,0,10,0
+  4,100.00,90,90,open,0,10,0
+
+  """
+
+test "replay prints one run, under a rule or under none" with scenarios {
+  with_tool(() => {
+    expect run_command("replay tiny.json --rule tight") == CommandResult { stdout: tight_timeline }
+    expect run_command("replay tiny.json").stdout.lines()[3] == "2,100.00,90,90,open,0,10,0"
+  })
+}
+
 test "example prints a scenario" with scenarios {
   with_tool(() => {
     expect run_command("example") == CommandResult { stdout: scenario.example }
@@ -60,6 +77,7 @@ test "each failure has its message and its exit code" with scenarios {
     expect run_command("compare -", input: worthless)
       == failure(1, "the fair value left the range of prices at tick 3")
     expect run_command("compare tiny.json --runs 0").exit_code == 2
+    expect run_command("replay tiny.json --rule x") == failure(2, `no rule is named "x"`)
     expect run_command("--help").stdout.contains("usage")
   })
 }

@@ -43,6 +43,14 @@ pub data Group { count: Size, cash: Size, shares: Size, active_percent: Chance }
 pub data NamedRule { name: Name, rule: format.Flat<Rule> }
 
 pub data Invalid { message: Text }
+pub data NoSuchRule { name: Text }
+
+// Returns none for the baseline's name.
+pub fn Scenario.rule_named(self, name: Str) -> Rule? {
+  if name == baseline_name { return none }
+  named = @rules.first_where(other => other.name == name) else fail NoSuchRule { name }
+  named.rule.value
+}
 
 pub fn parse(text: Str) -> Scenario {
   scenario = json.decode_strict<Scenario>(text) catch e { fail Invalid { message: "{e}" } }
