@@ -6,6 +6,11 @@ pub data Account { cash: Int, shares: Int }
 // `bid` and `ask` are the two orders as they stood just before the trade.
 pub data Trade { bid: Waiting, ask: Waiting, price: Price, shares: Quantity }
 
+pub spec fn Trade.shares_gained(self, trader: Int) -> Int {
+  (if trader == @bid.trader { @shares } else { 0 })
+    - (if trader == @ask.trader { @shares } else { 0 })
+}
+
 pub type Book {
   pub readonly accounts: List<Account>,
   pub readonly bids: Queue,
@@ -86,6 +91,13 @@ pub fn Book.cross(edit self, price: Price) -> Trade {
   require @crosses_at(price)
   claim @total_cash() == old @total_cash() and @total_shares() == old @total_shares()
   claim result.price == price and @was_fair(result)
+
+  // The buyer pays the seller for just these shares, and nobody else's account changes.
+  claim @accounts.size == old @accounts.size
+  claim every trader, before in old @accounts {
+    @accounts[trader].shares == before.shares + result.shares_gained(trader)
+      and @accounts[trader].cash == before.cash - price * result.shares_gained(trader)
+  }
 
   bid = @bids.orders[0]
   ask = @asks.orders[0]
