@@ -2,7 +2,8 @@
 
 ## Open questions
 - The spec compares "price bands and pauses". This reads a rule as one band together with one pause. Should a band that only refuses trades, and never pauses, be a rule too?
-- The spec doesn't say what tells a calmed market from a postponed fall. The bench compares each rule with the same sessions run under no rule.
+- The spec doesn't say what tells a calmed market from a postponed fall. The bench compares each rule with the same sessions run under no rule, and ignores changes of less than a tenth (README.md has the whole test). Is that the right bar? A rule that trims a fall from 25% to 21% counts as calming.
+- Should traders see an indicative auction price during a pause, as on many exchanges? Here they see only the last trade's price.
 
 ## Rules that always hold
 1. No share and no cash is ever made or lost.
@@ -12,3 +13,19 @@
 5. Apart from a reopening, nothing trades outside the band. The market pauses instead.
 6. Nobody trades at a worse price than they named, or spends cash or shares that they don't have.
 7. The comparison is fair: a seed gives every rule the same fair value and the same traders with the same luck, every time.
+
+## Other rules
+- The trade that would leave the band doesn't happen, and what's left of its order waits for the auction. A trade exactly on the band's edge is allowed.
+- A pause of n ticks that begins in tick t ends with an auction at the start of tick t + n. Orders can be placed and withdrawn meanwhile. There's no auction at the close, even if the market is paused.
+- The auction isn't limited by the band. Of the prices that match the most shares, it takes one that leaves no better-priced order unfilled, and of those the nearest to the last price.
+- A reopening centers the band on the auction's price, or on the last price if nothing traded, and starts a moving average afresh. That average is rounded down.
+- In continuous trading, a trade takes the price of the order that was waiting.
+- A trader has at most one order on each side. On its turn it withdraws them and places new ones, which lose their place in the queue.
+- There's no credit and no short selling. An order shrinks to what its account can back.
+- The book starts empty, so a sale at the very start meets few bids.
+- On each turn, a market maker's spread and a trend follower's threshold are drawn from half to one and a half times the scenario's figure.
+- Paused ticks count toward price error and depth, and depth includes orders that are priced past the last price.
+- In `replay`, the state `pausing` marks the first tick of a pause.
+- The lowest price is 1. If the fair value rounds to less, or outgrows 64 bits, the command fails.
+- A scenario is refused if it has an unknown field, a sale or news after the close, two rules with one name, a rule named `none`, or totals that don't fit in 64 bits.
+- Percentages have at most two decimal places, and the volatility four.
