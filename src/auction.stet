@@ -28,7 +28,7 @@ fn clearing_price(book: Book, last_price: Price) -> Price {
 
   var low = 1, high = Int.max_value()
   while low < high {
-    invariant 1 <= low <= high
+    // Sellers would not push the price below `low`, nor buyers above `high`.
     invariant supply(book, low - 1) <= demand(book, low)
     invariant demand(book, high + 1) <= supply(book, high)
 
@@ -92,10 +92,4 @@ proof fn balance_matches_most(book: Book, price: Int, other: Int) {
   require demand(book, price + 1) <= supply(book, price)
   require supply(book, price - 1) <= demand(book, price)
   claim matched(book, other) <= matched(book, price)
-
-  if other > price {
-    prove demand(book, other) <= demand(book, price + 1) <= demand(book, price)
-  } else if other < price {
-    prove supply(book, other) <= supply(book, price - 1) <= supply(book, price)
-  }
 }

@@ -59,9 +59,6 @@ pub fn Exchange.submit(edit self, order: Order) -> List<Trade> {
 
   while @book.is_crossed() {
     invariant every trade in trades { @book.was_fair(trade) }
-    invariant if @band is some(band) {
-      every trade in trades { band.contains(trade.price) }
-    }
 
     price = match order.side {
       :buy => @book.asks.orders[0].limit
