@@ -21,8 +21,13 @@ pub type Exchange {
       and @book.total_shares() == old @book.total_shares()
   }
 
+  // The rule is never dropped or changed, even by a reopening.
+  claim every method { @band?.rule == (old @band)?.rule }
+
 // With no rule, the market never pauses.
 pub fn Exchange.new(accounts: [Account], rule: Rule?, opening_price: Price) -> Exchange {
+  claim result.book.accounts == accounts and result.band?.rule == rule
+
   Exchange {
     book: Book(accounts),
     band: rule.map(chosen => Band(chosen, opening_price)),
