@@ -1,3 +1,4 @@
+import math
 import ./measures { Pauses }
 
 const crash = Measures {
@@ -40,4 +41,87 @@ test "a large change counts only once there are runs enough to rule out chance" 
   runs = [0.05, 0.22].map(fall => Measures { ..paused, fall })
   expect verdict_of(runs + runs) == :unclear
   expect verdict_of(List.filled_by(20, run => runs[run % 2])) == :calms
+}
+
+// The chance that Student's t is within `t` of zero. As a function of the angle whose tangent is
+// t / sqrt(degrees), its density is a power of the cosine.
+fn confidence(t: F64, degrees: Int) -> F64 {
+  area_up_to(t.atan2(F64(degrees).sqrt()), degrees) / area_up_to(math.pi / 2.0, degrees)
+}
+
+fn area_up_to(angle: F64, degrees: Int) -> F64 {
+  steps = 2000
+  step = angle / F64(steps)
+  var area = 0.0
+  for at in 0..steps {
+    area += step * ((F64(at) + 0.5) * step).cos().pow(F64(degrees - 1))
+  }
+
+  area
+}
+
+test "the table of Student's t gives 95% confidence or a little more, for any number of runs" {
+  for degrees in List.filled_by(200, at => at + 1) + [1000, 100_000] {
+    t = student_t(degrees)
+    expect 0.95 <= confidence(t, degrees) < 0.963
+
+    // A row starts at the exact point, rounded up to two places.
+    if degrees == 1 or t != student_t(degrees - 1) { expect confidence(t - 0.01, degrees) < 0.95 }
+  }
+}
+
+// An even number of runs whose falls are on average 0.04 less than in `crash`, and are scattered so
+// that this is `t` standard errors.
+fn runs_with_t(count: Int, t: F64) -> List<Measures> {
+  scatter = 0.04 / t * F64(count - 1).sqrt()
+  List.filled_by(count, run => Measures {
+    ..paused,
+    fall: if run % 2 == 0 { 0.16 + scatter } else { 0.16 - scatter },
+  })
+}
+
+test "a change counts from just past the edge of its confidence interval" {
+  (count, edge) = each((2, 12.71), (4, 3.19), (20, 2.23), (62, 2.0), (100, 2.0))
+  expect verdict_of(runs_with_t(count, edge - 0.005)) == :unclear
+  expect verdict_of(runs_with_t(count, edge + 0.005)) == :calms
+}
+
+test "each figure's change counts from just past a tenth" {
+  expect verdict_if_always(Measures { ..paused, fall: each(0.1801, 0.2199) }) == :unclear
+  expect verdict_if_always(Measures { ..paused, fall: 0.1799 }) == :calms
+  expect verdict_if_always(Measures { ..paused, fall: 0.2201 }) == :deepens
+  expect verdict_if_always(Measures { ..paused, fall_ticks: 55 }) == :unclear
+  expect verdict_if_always(Measures { ..paused, fall_ticks: 56 }) == :postpones
+  expect verdict_if_always(Measures { ..paused, fall: 0.1, price_error: 0.0219 }) == :calms
+  expect verdict_if_always(Measures { ..paused, fall: 0.1, price_error: 0.0221 }) == :misprices
+  expect verdict_if_always(Measures { ..paused, unsold: 0.099 }) == :unclear
+  expect verdict_if_always(Measures { ..paused, unsold: 0.101 }) == :holds_back
+}
+
+fn verdict_if_shut_in(count: Int) -> Verdict {
+  verdict_of(List.filled_by(100, run => Measures { ..paused, closed_paused: run < count }))
+}
+
+test "a paused close counts if it's in more than a tenth of the runs" {
+  expect verdict_if_shut_in(10) == :unclear and verdict_if_shut_in(11) == :holds_back
+}
+
+test "the first verdict that fits applies" {
+  slow = Measures { ..paused, fall_ticks: 200 }
+  expect verdict_if_always(Measures { ..slow, fall: 0.3, unsold: 0.5 }) == :deepens
+  expect verdict_if_always(Measures { ..slow, unsold: 0.5 }) == :holds_back
+  expect verdict_if_always(Measures { ..slow, fall: 0.1, price_error: 0.05 }) == :misprices
+  expect verdict_if_always(Measures { ..paused, fall_ticks: 10, price_error: 0.0 }) == :unclear
+}
+
+test "a rule that pauses in only some runs is judged" {
+  expect verdict_of([crash, paused]) == :unclear
+}
+
+test "each run is set against the same run under no rule" {
+  falls = [0.1, 0.5, 0.9]
+  baseline = falls.map(fall => Measures { ..crash, fall })
+  ruled = falls.map(fall => Measures { ..paused, fall: fall - 0.06 })
+  expect judge(baseline, ruled) == :calms
+  expect judge(baseline, ruled.reversed()) == :unclear
 }
