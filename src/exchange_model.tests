@@ -3,13 +3,10 @@ import random
 import ./band { Rule }
 import ./book { Account, Trade }
 import ./exchange { Exchange }
-import ./orders { Order, Side }
+import ./orders { Order, Queue, Side }
 
 const trader_count = 6
 const highest_limit = 20
-const opening_price = 10
-const band_width = 20  // In percent.
-const pause_ticks = 2
 
 data Entry { trader: Int, side: Side, limit: Int, shares: Int }
 data Fill { buyer: Int, seller: Int, price: Int, shares: Int }
@@ -17,11 +14,11 @@ data Fill { buyer: Int, seller: Int, price: Int, shares: Int }
 // `waiting` has the orders of both sides, oldest first. `closes` starts again at each reopening.
 type Model {
   accounts: List<Account>,
-  window: band.Ticks?,
+  rule: Rule?,
   waiting: List<Entry> = [],
   closes: List<Int> = [],
-  reopening_price: Int = opening_price,
-  last_price: Int = opening_price,
+  reopening_price: Int,
+  last_price: Int,
   now: Int = 0,
   reopens_at: Int? = none,
 }
@@ -59,10 +56,15 @@ fn Model.trade(edit self, bid: Int, ask: Int, price: Int) -> Fill {
   fill
 }
 
-fn Model.is_in_band(self, price: Int) -> Bool {
-  latest = @closes.last_items(@window else 0)
-  reference = if latest.is_empty() { @reopening_price } else { latest.sum() / latest.size }
-  reference * (100 - band_width) <= price * 100 <= reference * (100 + band_width)
+fn Model.center(self, rule: Rule) -> Int {
+  latest = @closes.last_items(rule.window_ticks else 0)
+  if latest.is_empty() { @reopening_price } else { latest.sum() / latest.size }
+}
+
+fn Model.is_in_band(self, rule: Rule, price: Int) -> Bool {
+  center = @center(rule)
+  reach = center * rule.band_percent.units / 10_000
+  center - reach <= price <= center + reach
 }
 
 fn Model.submit(edit self, entry: Entry) -> List<Fill> {
@@ -71,10 +73,10 @@ fn Model.submit(edit self, entry: Entry) -> List<Fill> {
   var fills = List<Fill>()
   while @reopens_at is none and @best_pair() is some((bid, ask)) {
     price = @waiting[min(bid, ask)].limit
-    if @is_in_band(price) {
-      fills.push(@trade(bid, ask, price))
+    if @rule is some(rule) and not @is_in_band(rule, price) {
+      @reopens_at = @now + rule.pause_ticks
     } else {
-      @reopens_at = @now + pause_ticks
+      fills.push(@trade(bid, ask, price))
     }
   }
 
@@ -100,7 +102,7 @@ fn Model.auction_rank(self, price: Int) -> (Int, Bool, Int) {
 
 fn Model.next_tick(edit self) -> List<Fill> {
   @now += 1
-  @closes.push(@last_price)
+  if @reopens_at is none { @closes.push(@last_price) }
   var fills = List<Fill>()
   if @reopens_at != @now { return fills }
 
@@ -114,6 +116,22 @@ fn Model.next_tick(edit self) -> List<Fill> {
   @reopening_price = @last_price
   @closes.clear()
   fills
+}
+
+// One side's orders, in the sequence in which they'd fill.
+fn Model.queue(self, side: Side) -> List<Entry> {
+  @waiting
+    .filter(entry => entry.side == side)
+    .sorted_by(entry => if side == :buy { -entry.limit } else { entry.limit })
+}
+
+fn entries_of(queue: Queue) -> List<Entry> {
+  queue.orders.map(order => Entry {
+    trader: order.trader,
+    side: queue.side,
+    limit: order.limit,
+    shares: order.shares,
+  })
 }
 
 fn fills_of(trades: [Trade]) -> List<Fill> {
@@ -134,16 +152,36 @@ fn random_entry(edit rng: random.Rng) -> Entry {
   }
 }
 
-test "the exchange agrees with a plain model" (seed: u32, is_moving: Bool) {
-  accounts = List.filled(trader_count, Account { cash: 120, shares: 12 })
-  window: band.Ticks? = if is_moving { 2 } else { none }
-  var market = Exchange(
-    accounts,
-    Rule { band_percent: band.Percent.units(band_width * 100), pause_ticks, window_ticks: window },
-    opening_price,
-  )
-  var model = Model { accounts, window }, rng = random.new(seed)
+// Bands run from one that allows a single price to one that reaches below zero.
+fn random_rule(edit rng: random.Rng) -> Rule? {
+  if rng.chance(0.1) { return none }
+  widest = if rng.chance(0.8) { 5000 } else { 15_000 }
+  hundredths = if rng.chance(0.5) { rng.between(1, widest) } else { 500 * rng.between(1, 10) }
+  Rule {
+    band_percent: band.Percent.units(hundredths),
+    pause_ticks: rng.between(1, 6),
+    window_ticks: if rng.chance(0.3) { none } else { rng.between(1, 8) },
+  }
+}
 
+fn expect_same_state(market: Exchange, model: Model) {
+  expect market.book.accounts == model.accounts and market.last_price == model.last_price
+  expect entries_of(market.book.bids) == model.queue(:buy)
+  expect entries_of(market.book.asks) == model.queue(:sell)
+  expect market.is_paused() == (model.reopens_at is not none)
+  expect market.band?.reference == model.rule.map(rule => model.center(rule))
+}
+
+test "the exchange agrees with a plain model, under any rule" (seed: u32) {
+  var rng = random.new(seed)
+  accounts = List.filled(trader_count, Account { cash: 120, shares: 12 })
+  rule = random_rule(edit rng)
+  opening_price = rng.between(1, highest_limit)
+  var market = Exchange(accounts, rule, opening_price)
+  var model = Model { accounts, rule, reopening_price: opening_price, last_price: opening_price }
+
+  // A moving average only fills up if ticks come often compared with orders.
+  tick_chance = 0.1 + 0.6 * rng.float()
   for _ in 0..300 {
     entry = random_entry(edit rng)
     order = Order {
@@ -154,18 +192,15 @@ test "the exchange agrees with a plain model" (seed: u32, is_moving: Bool) {
     }
 
     expect market.book.can_back(order) == model.can_back(entry)
-    match rng.below(8) {
-      0 => {
-        market.cancel(order.trader)
-        model.waiting.retain(other => other.trader != entry.trader)
-      }
-      1 | 2 => expect fills_of(market.next_tick()) == model.next_tick()
-      else => if model.can_back(entry) {
-        expect fills_of(market.submit(order)) == model.submit(entry)
-      }
+    if rng.chance(tick_chance) {
+      expect fills_of(market.next_tick()) == model.next_tick()
+    } else if rng.chance(0.15) {
+      market.cancel(order.trader)
+      model.waiting.retain(other => other.trader != entry.trader)
+    } else if model.can_back(entry) {
+      expect fills_of(market.submit(order)) == model.submit(entry)
     }
 
-    expect market.book.accounts == model.accounts and market.last_price == model.last_price
-    expect market.is_paused() == (model.reopens_at is not none)
+    expect_same_state(market, model)
   }
 }
