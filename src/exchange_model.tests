@@ -8,11 +8,11 @@ import ./orders { Order, Queue, Side }
 const trader_count = 6
 const highest_limit = 20
 
-data Entry { trader: Int, side: Side, limit: Int, shares: Int }
-data Fill { buyer: Int, seller: Int, price: Int, shares: Int }
+pub data Entry { trader: Int, side: Side, limit: Int, shares: Int }
+pub data Fill { buyer: Int, seller: Int, price: Int, shares: Int }
 
 // `waiting` has the orders of both sides, oldest first. `closes` starts again at each reopening.
-type Model {
+pub data Model {
   accounts: List<Account>,
   rule: Rule?,
   waiting: List<Entry> = [],
@@ -22,6 +22,12 @@ type Model {
   now: Int = 0,
   reopens_at: Int? = none,
 }
+
+pub fn Model.new(accounts: [Account], rule: Rule?, opening_price: Int) -> Model {
+  Model { accounts, rule, reopening_price: opening_price, last_price: opening_price }
+}
+
+pub fn Model.cancel(edit self, trader: Int) { @waiting.retain(entry => entry.trader != trader) }
 
 fn Model.can_back(self, entry: Entry) -> Bool {
   account = @accounts[entry.trader]
@@ -67,7 +73,7 @@ fn Model.is_in_band(self, rule: Rule, price: Int) -> Bool {
   center - reach <= price <= center + reach
 }
 
-fn Model.submit(edit self, entry: Entry) -> List<Fill> {
+pub fn Model.submit(edit self, entry: Entry) -> List<Fill> {
   @waiting.retain(other => other.trader != entry.trader or other.side != entry.side)
   @waiting.push(entry)
   var fills = List<Fill>()
@@ -83,7 +89,7 @@ fn Model.submit(edit self, entry: Entry) -> List<Fill> {
   fills
 }
 
-fn Model.shares_where(self, counts: fn(Entry) -> Bool) -> Int {
+pub fn Model.shares_where(self, counts: fn(Entry) -> Bool) -> Int {
   @waiting.filter(counts).sum(entry => entry.shares)
 }
 
@@ -100,14 +106,14 @@ fn Model.auction_rank(self, price: Int) -> (Int, Bool, Int) {
   (-volume, better_priced > volume, (price - @last_price).abs())
 }
 
-fn Model.next_tick(edit self) -> List<Fill> {
+pub fn Model.next_tick(edit self) -> List<Fill> {
   @now += 1
   if @reopens_at is none { @closes.push(@last_price) }
   var fills = List<Fill>()
   if @reopens_at != @now { return fills }
 
   var price = 1
-  for other in 2..=highest_limit {
+  for other in 2..=(@waiting.map(entry => entry.limit).max() else 1) {
     if @auction_rank(other) < @auction_rank(price) { price = other }
   }
 
@@ -177,8 +183,7 @@ test "the exchange agrees with a plain model, under any rule" (seed: u32) {
   accounts = List.filled(trader_count, Account { cash: 120, shares: 12 })
   rule = random_rule(edit rng)
   opening_price = rng.between(1, highest_limit)
-  var market = Exchange(accounts, rule, opening_price)
-  var model = Model { accounts, rule, reopening_price: opening_price, last_price: opening_price }
+  var market = Exchange(accounts, rule, opening_price), model = Model(accounts, rule, opening_price)
 
   // A moving average only fills up if ticks come often compared with orders.
   tick_chance = 0.1 + 0.6 * rng.float()
@@ -196,7 +201,7 @@ test "the exchange agrees with a plain model, under any rule" (seed: u32) {
       expect fills_of(market.next_tick()) == model.next_tick()
     } else if rng.chance(0.15) {
       market.cancel(order.trader)
-      model.waiting.retain(other => other.trader != entry.trader)
+      model.cancel(entry.trader)
     } else if model.can_back(entry) {
       expect fills_of(market.submit(order)) == model.submit(entry)
     }

@@ -15,3 +15,33 @@ pub const tiny = `
     "depth_within_percent": 25
   }
   `
+
+// Every kind of trader, in a market that's small enough for a slow model and pauses often.
+pub const busy = `
+  {
+    "runs": 3, "ticks": 40, "opening_price": 100,
+    "fair_value": {"volatility_percent": 0.5, "news": [{"tick": 20, "change_percent": -8}]},
+    "market_makers": [{
+      "count": 3, "cash": 5000, "shares": 30, "active_percent": 60, "order_shares": 8,
+      "max_position": 25, "spread_percent": 4, "skew_percent": 2, "lookback_ticks": 3,
+      "widening": 0.5
+    }],
+    "trend_followers": [{
+      "count": 4, "cash": 1500, "shares": 15, "active_percent": 40, "order_shares": 5,
+      "lookback_ticks": 6, "threshold_percent": 3, "reach_percent": 2
+    }],
+    "value_buyers": [{
+      "count": 5, "cash": 4000, "shares": 10, "active_percent": 30, "order_shares": 9,
+      "margin_percent": 3, "error_percent": 6
+    }],
+    "seller": {
+      "shares": 150, "start_tick": 8, "shares_per_tick": 12, "reach_percent": 5, "catches_up": true
+    },
+    "rules": [
+      {"name": "instant", "band_percent": 1, "pause_ticks": 1},
+      {"name": "long", "band_percent": 3, "pause_ticks": 7},
+      {"name": "moving", "band_percent": 2.5, "pause_ticks": 3, "window_ticks": 4}
+    ],
+    "depth_within_percent": 4.5, "repeat_within_ticks": 3
+  }
+  `
