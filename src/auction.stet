@@ -1,6 +1,6 @@
 // The single-price auction that ends a pause.
 import ./book { Book, Trade }
-import ./orders { Price }
+import ./orders { Price, Ticket }
 
 pub spec fn demand(book: Book, price: Int) -> Int {
   book.bids.orders.sum(bid => if bid.limit >= price { bid.shares } else { 0 })
@@ -51,6 +51,11 @@ pub fn run(edit book: Book, last_price: Price) -> List<Trade> {
     matched(old book, other) <= result.sum(trade => trade.shares)
   }
 
+  claim every ticket: Ticket {
+    book.shares_of(ticket)
+      == old book.shares_of(ticket) - result.sum(trade => trade.shares_filled(ticket))
+  }
+
   claim not book.is_crossed()
   claim book.total_cash() == old book.total_cash()
     and book.total_shares() == old book.total_shares()
@@ -64,6 +69,10 @@ pub fn run(edit book: Book, last_price: Price) -> List<Trade> {
   while book.crosses_at(price) {
     invariant every trade in trades { trade.price == price and book.was_fair(trade) }
     invariant trades.sum(trade => trade.shares) + matched(book, price) == matched(old book, price)
+    invariant every ticket: Ticket {
+      book.shares_of(ticket)
+        == old book.shares_of(ticket) - trades.sum(trade => trade.shares_filled(ticket))
+    }
 
     invariant demand(book, price + 1) <= supply(book, price)
     invariant supply(book, price - 1) <= demand(book, price)

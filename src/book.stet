@@ -1,5 +1,5 @@
 // The order book, and the accounts that pay for its orders. Only `Book.cross` moves shares or cash.
-import ./orders { Order, Price, Quantity, Queue, TraderId, Waiting, is_ahead }
+import ./orders { Order, Price, Quantity, Queue, Ticket, TraderId, Waiting, is_ahead }
 
 pub data Account { cash: Int, shares: Int }
 
@@ -9,6 +9,10 @@ pub data Trade { bid: Waiting, ask: Waiting, price: Price, shares: Quantity }
 pub spec fn Trade.shares_gained(self, trader: Int) -> Int {
   (if trader == @bid.trader { @shares } else { 0 })
     - (if trader == @ask.trader { @shares } else { 0 })
+}
+
+pub spec fn Trade.shares_filled(self, ticket: Ticket) -> Int {
+  if ticket == @bid.ticket(:buy) or ticket == @ask.ticket(:sell) { @shares } else { 0 }
 }
 
 pub type Book {
@@ -29,6 +33,22 @@ pub type Book {
 
 pub spec fn Book.total_cash(self) -> Int { @accounts.sum(account => account.cash) }
 pub spec fn Book.total_shares(self) -> Int { @accounts.sum(account => account.shares) }
+
+pub spec fn Book.shares_of(self, ticket: Ticket) -> Int {
+  @bids.shares_of(ticket) + @asks.shares_of(ticket)
+}
+
+// The ticket that this order would get. It comes after all that have been given on its side.
+pub spec fn Book.ticket_for(self, order: Order) -> Ticket {
+  arrival = if order.side == :buy { @bids.next_arrival } else { @asks.next_arrival }
+  Ticket { trader: order.trader, side: order.side, limit: order.limit, arrival }
+}
+
+// What would be waiting once `order` had entered whole, in place of its trader's last on that side.
+pub spec fn Book.shares_after_placing(self, order: Order, ticket: Ticket) -> Int {
+  if ticket == @ticket_for(order) { return order.shares }
+  if ticket.trader == order.trader and ticket.side == order.side { 0 } else { @shares_of(ticket) }
+}
 
 // Whether the trade respected both limits, and passed over no order that's waiting in this book.
 pub spec fn Book.was_fair(self, trade: Trade) -> Bool {
@@ -60,6 +80,9 @@ pub fn Book.can_back(self, order: Order) -> Bool {
 pub fn Book.place(edit self, order: Order) {
   require @can_back(order)
   claim @accounts == old @accounts
+  claim every ticket: Ticket {
+    @shares_of(ticket) == old @shares_after_placing(order, ticket)
+  }
 
   match order.side {
     :buy => @bids.place(order.trader, order.limit, order.shares)
@@ -69,6 +92,9 @@ pub fn Book.place(edit self, order: Order) {
 
 pub fn Book.cancel(edit self, trader: TraderId) {
   claim @accounts == old @accounts
+  claim every ticket: Ticket {
+    @shares_of(ticket) == if ticket.trader == trader { 0 } else { old @shares_of(ticket) }
+  }
 
   @bids.cancel(trader)
   @asks.cancel(trader)
@@ -91,6 +117,11 @@ pub fn Book.cross(edit self, price: Price) -> Trade {
   require @crosses_at(price)
   claim @total_cash() == old @total_cash() and @total_shares() == old @total_shares()
   claim result.price == price and @was_fair(result)
+
+  // The two orders shrink by just these shares, and no other order changes.
+  claim every ticket: Ticket {
+    @shares_of(ticket) == old @shares_of(ticket) - result.shares_filled(ticket)
+  }
 
   // The buyer pays the seller for just these shares, and nobody else's account changes.
   claim @accounts.size == old @accounts.size

@@ -2,7 +2,7 @@
 import ./auction
 import ./band { Band, Rule }
 import ./book { Account, Book, Trade }
-import ./orders { Order, Price, TraderId }
+import ./orders { Order, Price, Ticket, TraderId }
 
 pub type Exchange {
   pub readonly book: Book,
@@ -53,6 +53,14 @@ pub fn Exchange.submit(edit self, order: Order) -> List<Trade> {
     @band is some(band) and @ticks_to_reopening == band.rule.pause_ticks
   }
 
+  // The order enters the book, and no order loses a share, its limit or its place except by a
+  // trade.
+  claim every ticket: Ticket {
+    @book.shares_of(ticket)
+      == old @book.shares_after_placing(order, ticket)
+        - result.sum(trade => trade.shares_filled(ticket))
+  }
+
   claim every trade in result { @book.was_fair(trade) }
   claim if old @band is some(band) {
     every trade in result { band.contains(trade.price) }
@@ -64,6 +72,11 @@ pub fn Exchange.submit(edit self, order: Order) -> List<Trade> {
 
   while @book.is_crossed() {
     invariant every trade in trades { @book.was_fair(trade) }
+    invariant every ticket: Ticket {
+      @book.shares_of(ticket)
+        == old @book.shares_after_placing(order, ticket)
+          - trades.sum(trade => trade.shares_filled(ticket))
+    }
 
     price = match order.side {
       :buy => @book.asks.orders[0].limit
@@ -85,6 +98,9 @@ pub fn Exchange.submit(edit self, order: Order) -> List<Trade> {
 // Withdraws the trader's orders, which is allowed during a pause too.
 pub fn Exchange.cancel(edit self, trader: TraderId) {
   claim @book.accounts == old @book.accounts and @ticks_to_reopening == old @ticks_to_reopening
+  claim every ticket: Ticket {
+    @book.shares_of(ticket) == if ticket.trader == trader { 0 } else { old @book.shares_of(ticket) }
+  }
 
   @book.cancel(trader)
 }
@@ -101,6 +117,10 @@ pub fn Exchange.next_tick(edit self) -> List<Trade> {
   }
 
   claim every trade in result { trade.price == result[0].price and @book.was_fair(trade) }
+  claim every ticket: Ticket {
+    @book.shares_of(ticket)
+      == old @book.shares_of(ticket) - result.sum(trade => trade.shares_filled(ticket))
+  }
 
   if not @is_paused() {
     if edit @band is some(band) { band.follow(@last_price) }

@@ -15,6 +15,14 @@ pub data Order { trader: TraderId, side: Side, limit: Price, shares: Quantity }
 // What's left of an order in a queue. A later order has a higher `arrival`.
 pub data Waiting { trader: TraderId, limit: Price, shares: Quantity, arrival: Int }
 
+// All that stays the same about an order while it waits: whose it is, its limit and its place. A
+// claim about the shares of every ticket says just what's in a queue, and in what sequence.
+pub spec data Ticket { trader: Int, side: Side, limit: Int, arrival: Int }
+
+pub spec fn Waiting.ticket(self, side: Side) -> Ticket {
+  Ticket { trader: @trader, side, limit: @limit, arrival: @arrival }
+}
+
 // Whether an order on this side with this limit is willing to trade at `price`.
 pub fn Side.accepts(self, limit: Int, price: Int) -> Bool {
   match self {
@@ -45,6 +53,11 @@ pub type Queue {
     every i in 0..j { @orders[i].trader != @orders[j].trader }
   }
 
+// The shares that are waiting under this ticket, which are 0 if there's no such order.
+pub spec fn Queue.shares_of(self, ticket: Ticket) -> Int {
+  @orders.sum(order => if order.ticket(@side) == ticket { order.shares } else { 0 })
+}
+
 pub fn Queue.new(side: Side) -> Queue { Queue { side } }
 
 pub fn Queue.shares_willing_at(self, price: Int) -> Int {
@@ -62,18 +75,33 @@ pub fn Queue.depth(self, price: Price, distance: Int) -> Int {
 pub fn Queue.cancel(edit self, trader: TraderId) {
   claim @side == old @side and @next_arrival == old @next_arrival
   claim @orders == (old @orders).filter(order => order.trader != trader)
+  claim every ticket: Ticket {
+    @shares_of(ticket) == if ticket.trader == trader { 0 } else { old @shares_of(ticket) }
+  }
 
   @orders.retain(order => order.trader != trader)
 }
 
 // Replaces the trader's order, if there is one. The new order goes behind all others at its price.
 pub fn Queue.place(edit self, trader: TraderId, limit: Price, shares: Quantity) {
-  claim @side == old @side
+  claim @side == old @side and @next_arrival == old @next_arrival + 1
   claim @orders.has(Waiting { trader, limit, shares, arrival: old @next_arrival })
   claim every order in old @orders { order.trader == trader or @orders.has(order) }
   claim every order in @orders {
     (old @orders).has(order)
       or order == Waiting { trader, limit, shares, arrival: old @next_arrival }
+  }
+
+  spec placed = Ticket { trader, side: old @side, limit, arrival: old @next_arrival }
+  claim every ticket: Ticket {
+    @shares_of(ticket)
+      == if ticket == placed {
+        shares
+      } else if ticket.trader == trader {
+        0
+      } else {
+        old @shares_of(ticket)
+      }
   }
 
   @cancel(trader)
@@ -85,12 +113,17 @@ pub fn Queue.place(edit self, trader: TraderId, limit: Price, shares: Quantity) 
 // Takes shares from the first order, which keeps its place if it has any left.
 pub fn Queue.fill_first(edit self, shares: Quantity) {
   require @orders.size > 0 and shares <= @orders[0].shares
-  claim @side == old @side
+  claim @side == old @side and @next_arrival == old @next_arrival
   claim if shares == (old @orders)[0].shares {
     @orders == (old @orders).without(0)
   } else {
     first = (old @orders)[0]
     @orders == (old @orders).with_item_at(0, Waiting { ..first, shares: first.shares - shares })
+  }
+
+  claim every ticket: Ticket {
+    filled = if ticket == (old @orders)[0].ticket(@side) { shares } else { 0 }
+    @shares_of(ticket) == old @shares_of(ticket) - filled
   }
 
   if shares == @orders[0].shares { _ = @orders.remove(0) } else { @orders[0].shares -= shares }
