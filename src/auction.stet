@@ -56,6 +56,7 @@ pub fn run(edit book: Book, last_price: Price) -> List<Trade> {
       == old book.shares_of(ticket) - result.sum(trade => trade.shares_filled(ticket))
   }
 
+  claim book.has_settled(old book.accounts, result)
   claim not book.is_crossed()
   claim book.total_cash() == old book.total_cash()
     and book.total_shares() == old book.total_shares()
@@ -69,6 +70,7 @@ pub fn run(edit book: Book, last_price: Price) -> List<Trade> {
   while book.crosses_at(price) {
     invariant every trade in trades { trade.price == price and book.was_fair(trade) }
     invariant trades.sum(trade => trade.shares) + matched(book, price) == matched(old book, price)
+    invariant book.has_settled(old book.accounts, trades)
     invariant every ticket: Ticket {
       book.shares_of(ticket)
         == old book.shares_of(ticket) - trades.sum(trade => trade.shares_filled(ticket))

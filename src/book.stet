@@ -50,6 +50,16 @@ pub spec fn Book.shares_after_placing(self, order: Order, ticket: Ticket) -> Int
   if ticket.trader == order.trader and ticket.side == order.side { 0 } else { @shares_of(ticket) }
 }
 
+// Whether these trades, each paid for at its own price, are all that has happened to the accounts
+// since `before`.
+pub spec fn Book.has_settled(self, before: [Account], trades: [Trade]) -> Bool {
+  @accounts.size == before.size and every trader, account in before {
+    @accounts[trader].shares == account.shares + trades.sum(trade => trade.shares_gained(trader))
+      and @accounts[trader].cash
+        == account.cash - trades.sum(trade => trade.price * trade.shares_gained(trader))
+  }
+}
+
 // Whether the trade respected both limits, and passed over no order that's waiting in this book.
 pub spec fn Book.was_fair(self, trade: Trade) -> Bool {
   trade.ask.limit <= trade.price <= trade.bid.limit

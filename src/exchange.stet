@@ -61,6 +61,7 @@ pub fn Exchange.submit(edit self, order: Order) -> List<Trade> {
         - result.sum(trade => trade.shares_filled(ticket))
   }
 
+  claim @book.has_settled(old @book.accounts, result)
   claim every trade in result { @book.was_fair(trade) }
   claim if old @band is some(band) {
     every trade in result { band.contains(trade.price) }
@@ -72,6 +73,7 @@ pub fn Exchange.submit(edit self, order: Order) -> List<Trade> {
 
   while @book.is_crossed() {
     invariant every trade in trades { @book.was_fair(trade) }
+    invariant @book.has_settled(old @book.accounts, trades)
     invariant every ticket: Ticket {
       @book.shares_of(ticket)
         == old @book.shares_after_placing(order, ticket)
@@ -116,6 +118,7 @@ pub fn Exchange.next_tick(edit self) -> List<Trade> {
     result.is_empty() and @book.accounts == old @book.accounts
   }
 
+  claim @book.has_settled(old @book.accounts, result)
   claim every trade in result { trade.price == result[0].price and @book.was_fair(trade) }
   claim every ticket: Ticket {
     @book.shares_of(ticket)
