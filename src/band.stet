@@ -19,6 +19,19 @@ pub type Band {
   window: Deque<Price>,
   window_total: i128,
 }
+  claim @window_total == @window.items().sum() and @window.size <= (@rule.window_ticks else 0)
+
+// Whether the band is centered on `price`, and remembers no earlier one.
+pub spec fn Band.starts_at(self, price: Int) -> Bool { @reference == price and @window.size == 0 }
+
+// Whether this is the band `before`, after a tick that ended at `price`. A moving band is centered
+// on the average of the latest such prices, rounded down.
+pub spec fn Band.has_followed(self, before: Band, price: Price) -> Bool {
+  length = before.rule.window_ticks else return @reference == before.reference
+  prices = before.window.items() + [price]
+  latest = prices[max(prices.size - length, 0)..]
+  @window.items() == latest and @reference == latest.sum() / latest.size
+}
 
 // The band just after an opening or a reopening at `price`. Earlier prices no longer count.
 pub fn Band.new(rule: Rule, price: Price) -> Band {
@@ -37,11 +50,17 @@ pub fn Band.contains(self, price: Price) -> Bool {
 
 // Takes in the price at which a tick ended.
 pub fn Band.follow(edit self, price: Price) {
-  claim @rule == old @rule
+  claim @rule == old @rule and @has_followed(old self, price)
 
   length = @rule.window_ticks else return
   @window.push_back(price)
   @window_total += price
-  if @window.size > length and @window.pop_front() is some(oldest) { @window_total -= oldest }
+  spec prices = @window.items()
+  if @window.size > length and @window.pop_front() is some(oldest) {
+    prove oldest == prices[0] and @window.items() == prices[1..]
+    prove @window.items().sum() == prices.sum() - oldest
+    @window_total -= oldest
+  }
+
   @reference = Int(@window_total / @window.size)
 }

@@ -112,6 +112,10 @@ pub fn Book.cancel(edit self, trader: TraderId) {
 
 // Whether some buyer would pay what some seller asks.
 pub fn Book.is_crossed(self) -> Bool {
+  claim result == any bid in @bids.orders {
+    any ask in @asks.orders { ask.limit <= bid.limit }
+  }
+
   @asks.orders.first() is some(ask) and @crosses_at(ask.limit)
 }
 

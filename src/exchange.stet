@@ -2,7 +2,7 @@
 import ./auction
 import ./band { Band, Rule }
 import ./book { Account, Book, Trade }
-import ./orders { Order, Price, Ticket, TraderId }
+import ./orders { Order, Price, Side, Ticket, TraderId, Waiting }
 
 pub type Exchange {
   pub readonly book: Book,
@@ -27,6 +27,9 @@ pub type Exchange {
 // With no rule, the market never pauses.
 pub fn Exchange.new(accounts: [Account], rule: Rule?, opening_price: Price) -> Exchange {
   claim result.book.accounts == accounts and result.band?.rule == rule
+  claim result.last_price == opening_price and not result.is_paused()
+  claim result.book.bids.orders.is_empty() and result.book.asks.orders.is_empty()
+  claim if result.band is some(band) { band.starts_at(opening_price) }
 
   Exchange {
     book: Book(accounts),
@@ -36,6 +39,11 @@ pub fn Exchange.new(accounts: [Account], rule: Rule?, opening_price: Price) -> E
 }
 
 pub fn Exchange.is_paused(self) -> Bool { @ticks_to_reopening > 0 }
+
+// Of a bid and an ask that meet when an order arrives on this side, the limit of the other one.
+spec fn waiting_limit(arriving: Side, bid: Waiting, ask: Waiting) -> Price {
+  if arriving == :buy { ask.limit } else { bid.limit }
+}
 
 // Trades the order against those that are waiting, each at its own price, and leaves the rest of it
 // in the book. It stops short of a trade outside the band, and pauses the market.
@@ -49,9 +57,30 @@ pub fn Exchange.submit(edit self, order: Order) -> List<Trade> {
       and @ticks_to_reopening == old @ticks_to_reopening
   }
 
+  // The market pauses only if there's a trade to be made, and its price is outside the band.
   claim if @is_paused() and not old @is_paused() {
-    @band is some(band) and @ticks_to_reopening == band.rule.pause_ticks
+    @band is some(band)
+      and @ticks_to_reopening == band.rule.pause_ticks
+      and @book.is_crossed()
+      and not band.contains(waiting_limit(order.side, @book.bids.orders[0], @book.asks.orders[0]))
   }
+
+  // Nobody can shut the market with an order that reaches no waiting order outside the band.
+  spec opposite = if order.side == :buy { old @book.asks.orders } else { old @book.bids.orders }
+  claim if @is_paused() and not old @is_paused() and @band is some(band) {
+    any other in opposite {
+      order.side.accepts(order.limit, other.limit) and not band.contains(other.limit)
+    }
+  }
+
+  // Each trade is between this order and one that was waiting, at that one's limit.
+  claim every trade in result {
+    trade.shares_filled(old @book.ticket_for(order)) == trade.shares
+      and trade.price == waiting_limit(order.side, trade.bid, trade.ask)
+  }
+
+  claim @last_price == (result.last()?.price else old @last_price)
+  claim identical(@band, old @band)
 
   // The order enters the book, and no order loses a share, its limit or its place except by a
   // trade.
@@ -73,6 +102,29 @@ pub fn Exchange.submit(edit self, order: Order) -> List<Trade> {
 
   while @book.is_crossed() {
     invariant every trade in trades { @book.was_fair(trade) }
+    invariant every trade in trades {
+      trade.shares_filled(old @book.ticket_for(order)) == trade.shares
+        and trade.price == waiting_limit(order.side, trade.bid, trade.ask)
+    }
+
+    // Only the new order can cross, and the other side has gained no order.
+    invariant every bid in @book.bids.orders {
+      every ask in @book.asks.orders {
+        bid.limit < ask.limit
+          or bid.ticket(:buy) == old @book.ticket_for(order)
+          or ask.ticket(:sell) == old @book.ticket_for(order)
+      }
+    }
+
+    invariant every other in (if order.side == :buy {
+      @book.asks.orders
+    } else {
+      @book.bids.orders
+    }) {
+      any earlier in opposite { earlier.limit == other.limit }
+    }
+
+    invariant @last_price == (trades.last()?.price else old @last_price)
     invariant @book.has_settled(old @book.accounts, trades)
     invariant every ticket: Ticket {
       @book.shares_of(ticket)
@@ -100,6 +152,7 @@ pub fn Exchange.submit(edit self, order: Order) -> List<Trade> {
 // Withdraws the trader's orders, which is allowed during a pause too.
 pub fn Exchange.cancel(edit self, trader: TraderId) {
   claim @book.accounts == old @book.accounts and @ticks_to_reopening == old @ticks_to_reopening
+  claim @last_price == old @last_price and identical(@band, old @band)
   claim every ticket: Ticket {
     @book.shares_of(ticket) == if ticket.trader == trader { 0 } else { old @book.shares_of(ticket) }
   }
@@ -123,6 +176,16 @@ pub fn Exchange.next_tick(edit self) -> List<Trade> {
   claim every ticket: Ticket {
     @book.shares_of(ticket)
       == old @book.shares_of(ticket) - result.sum(trade => trade.shares_filled(ticket))
+  }
+
+  // A reopening centers the band on the auction's price, or on the last price if nothing traded.
+  claim @last_price == (result.last()?.price else old @last_price)
+  claim if old @band is some(before) and @band is some(after) {
+    match old @ticks_to_reopening {
+      0 => after.has_followed(before, @last_price)
+      1 => after.starts_at(@last_price)
+      else => identical(after, before)
+    }
   }
 
   if not @is_paused() {
