@@ -13,6 +13,19 @@ pub spec fn supply(book: Book, price: Int) -> Int {
 // The shares that would change hands if the auction chose this price.
 pub spec fn matched(book: Book, price: Int) -> Int { min(demand(book, price), supply(book, price)) }
 
+// Whether this price would fill every bid above it and every ask below it.
+spec fn clears(book: Book, price: Int) -> Bool {
+  demand(book, price + 1) <= supply(book, price) and supply(book, price - 1) <= demand(book, price)
+}
+
+// Whether this price clears the book, and none that does is nearer to `last_price`.
+pub spec fn is_nearest_clearing(book: Book, price: Int, last_price: Int) -> Bool {
+  opaque
+  clears(book, price) and every other: Price {
+    if clears(book, other) { (price - last_price).abs() <= (other - last_price).abs() }
+  }
+}
+
 // The shares that are bid above `price`, less those that are offered at it or below. It never rises
 // with the price, and where it's positive, some buyer who'd pay more would be left waiting.
 fn upward_pressure(book: Book, price: Price) -> Int {
@@ -25,12 +38,20 @@ fn upward_pressure(book: Book, price: Price) -> Int {
 fn clearing_price(book: Book, last_price: Price) -> Price {
   claim demand(book, result + 1) <= supply(book, result)
   claim supply(book, result - 1) <= demand(book, result)
+  claim is_nearest_clearing(book, result, last_price)
 
   var low = 1, high = Int.max_value()
   while low < high {
     // Sellers would not push the price below `low`, nor buyers above `high`.
     invariant supply(book, low - 1) <= demand(book, low)
     invariant demand(book, high + 1) <= supply(book, high)
+
+    // A price that has been ruled out doesn't clear, or lies further from the last price.
+    invariant every other: Price {
+      if clears(book, other) {
+        (low <= other or low <= last_price) and (other <= high or last_price <= high)
+      }
+    }
 
     middle = low + (high - low) / 2
     pressure = upward_pressure(book, middle)
@@ -49,6 +70,14 @@ pub fn run(edit book: Book, last_price: Price) -> List<Trade> {
   claim every trade in result { trade.price == result[0].price and book.was_fair(trade) }
   claim every other: Price {
     matched(old book, other) <= result.sum(trade => trade.shares)
+  }
+
+  claim if result.first() is some(trade) { is_nearest_clearing(old book, trade.price, last_price) }
+
+  // Nobody is left waiting who offered better than the price that others got.
+  claim every trade in result {
+    book.bids.orders.all(bid => bid.limit <= trade.price)
+      and book.asks.orders.all(ask => ask.limit >= trade.price)
   }
 
   claim every ticket: Ticket {
@@ -84,6 +113,9 @@ pub fn run(edit book: Book, last_price: Price) -> List<Trade> {
 
   // The loop stops only when one side has run out at this price.
   prove matched(book, price) == 0
+
+  // So nobody is left beyond it, on either side.
+  prove demand(book, price + 1) == 0 and supply(book, price - 1) == 0
   trades
 }
 

@@ -178,6 +178,10 @@ pub fn Exchange.next_tick(edit self) -> List<Trade> {
       == old @book.shares_of(ticket) - result.sum(trade => trade.shares_filled(ticket))
   }
 
+  claim if result.first() is some(trade) {
+    auction.is_nearest_clearing(old @book, trade.price, old @last_price)
+  }
+
   // A reopening centers the band on the auction's price, or on the last price if nothing traded.
   claim @last_price == (result.last()?.price else old @last_price)
   claim if old @band is some(before) and @band is some(after) {
