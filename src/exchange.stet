@@ -90,6 +90,9 @@ pub fn Exchange.submit(edit self, order: Order) -> List<Trade> {
         - result.sum(trade => trade.shares_filled(ticket))
   }
 
+  claim @book.bids.next_arrival == old @book.bids.next_arrival + Int(order.side == :buy)
+  claim @book.asks.next_arrival == old @book.asks.next_arrival + Int(order.side == :sell)
+
   claim @book.has_settled(old @book.accounts, result)
   claim every trade in result { @book.was_fair(trade) }
   claim if old @band is some(band) {
@@ -153,6 +156,8 @@ pub fn Exchange.submit(edit self, order: Order) -> List<Trade> {
 pub fn Exchange.cancel(edit self, trader: TraderId) {
   claim @book.accounts == old @book.accounts and @ticks_to_reopening == old @ticks_to_reopening
   claim @last_price == old @last_price and identical(@band, old @band)
+  claim @book.bids.next_arrival == old @book.bids.next_arrival
+  claim @book.asks.next_arrival == old @book.asks.next_arrival
   claim every ticket: Ticket {
     @book.shares_of(ticket) == if ticket.trader == trader { 0 } else { old @book.shares_of(ticket) }
   }

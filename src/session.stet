@@ -1,8 +1,8 @@
 // Plays one run of a scenario under one rule.
 import ./band { Rule }
-import ./book { Trade }
+import ./book { Book, Trade }
 import ./exchange { Exchange }
-import ./orders { Price }
+import ./orders { Price, Ticket }
 import ./scenario { Scenario }
 import ./traders { Decision, Turn }
 import ./world { Draw, World, seller_id }
@@ -59,13 +59,47 @@ fn Session.play_tick(edit self, tick: Size) {
 }
 
 fn Session.take_turn(edit self, draw: Draw, tick: Size) {
+  // Open or paused, a trader's turn withdraws all that it had waiting.
+  claim every bid in old @market.book.bids.orders {
+    if bid.trader == draw.trader { @market.book.shares_of(bid.ticket(:buy)) == 0 }
+  }
+
+  claim every ask in old @market.book.asks.orders {
+    if ask.trader == draw.trader { @market.book.shares_of(ask.ticket(:sell)) == 0 }
+  }
+
+  // Nobody places or withdraws an order for someone else.
+  claim before Exchange.submit(_, order) { order.trader == draw.trader }
+  claim before Exchange.cancel(_, trader) { trader == draw.trader }
+
+  // In a pause, the book gets the whole of what the trader decided on, and nothing else changes.
+  claim if old @market.is_paused() {
+    every ticket: Ticket {
+      @market.book.shares_of(ticket)
+        == if ticket.trader == draw.trader {
+          shares_decided(old @decide(draw, tick), old @market.book, ticket)
+        } else {
+          old @market.book.shares_of(ticket)
+        }
+    }
+  }
+
   decision = @decide(draw, tick)
   @market.cancel(draw.trader)
   if decision.bid is some(order) { @note(@market.submit(order)) }
   if decision.ask is some(order) { @note(@market.submit(order)) }
 }
 
+spec fn shares_decided(decision: Decision, book: Book, ticket: Ticket) -> Int {
+  if decision.bid is some(bid) and book.ticket_for(bid) == ticket { return bid.shares }
+  if decision.ask is some(ask) and book.ticket_for(ask) == ticket { return ask.shares }
+  0
+}
+
 fn Session.decide(self, draw: Draw, tick: Size) -> Decision {
+  claim if result.bid is some(bid) { bid.trader == draw.trader and bid.side == :buy }
+  claim if result.ask is some(ask) { ask.trader == draw.trader and ask.side == :sell }
+
   trader = @world.traders[draw.trader]
   account = @market.book.accounts[draw.trader]
   turn = Turn {
