@@ -4,7 +4,7 @@ import ./book { Book, Trade }
 import ./exchange { Exchange }
 import ./orders { Price, Ticket }
 import ./scenario { Scenario }
-import ./traders { Decision, Turn }
+import ./traders { Decision, MarketMaker, TrendFollower, Turn, ValueBuyer }
 import ./world { Draw, World, seller_id }
 
 // The market as a tick ended.
@@ -26,6 +26,25 @@ type Session { world: World, market: Exchange, past_prices: List<Price> = [], lo
 
 // Returns a sample for each tick.
 pub fn play(scenario: Scenario, rule: Rule?, run: Int) -> List<Sample> {
+  // The world is made once, and from then on only time moves it, whatever the market does.
+  claim World.new.calls.size == 1
+  claim before World.new(given, number) { identical(given, scenario) and number == run }
+  claim before World.advance(world, tick) {
+    tick == World.advance.calls.size
+      and if tick == 0 {
+        last World.new returned made and identical(world, made)
+      } else {
+        last World.advance(left) returned _ and identical(world, left)
+      }
+  }
+
+  // So is the exchange, with this rule, and its clock moves once in each tick.
+  claim Exchange.new.calls.size == 1
+  claim before Exchange.new(_, given, price) { given == rule and price == scenario.opening_price }
+  claim if succeeds {
+    result.size == scenario.ticks and Exchange.next_tick.calls.size == scenario.ticks
+  }
+
   var session = Session(scenario, rule, run), samples = List<Sample>()
   for tick in 0..scenario.ticks {
     session.play_tick(tick)
@@ -48,6 +67,19 @@ fn Session.new(scenario: Scenario, rule: Rule?, run: Int) -> Session {
 fn Session.play_tick(edit self, tick: Size) {
   claim @market.book.total_cash() == old @market.book.total_cash()
   claim @market.book.total_shares() == old @market.book.total_shares()
+
+  // Open or paused, the turns are just those that the world drew, in its order.
+  claim before Session.take_turn(_, draw, now) {
+    taken = Session.take_turn.calls.size
+    last World.advance returned draws
+      and taken < draws.size
+      and identical(draw, draws[taken])
+      and now == tick
+  }
+
+  claim if succeeds {
+    last World.advance returned draws and Session.take_turn.calls.size == draws.size
+  }
 
   // Whatever the traders do in a tick that's inside a pause, no account changes.
   claim if old @market.ticks_to_reopening > 1 { @market.book.accounts == old @market.book.accounts }
@@ -100,6 +132,13 @@ fn Session.decide(self, draw: Draw, tick: Size) -> Decision {
   claim if result.bid is some(bid) { bid.trader == draw.trader and bid.side == :buy }
   claim if result.ask is some(ask) { ask.trader == draw.trader and ask.side == :sell }
 
+  // Each kind of trader gets the luck that was drawn for it.
+  claim before MarketMaker.decide(_, given) { identical(given.luck, draw.luck) }
+  claim before TrendFollower.decide(_, given) { identical(given.luck, draw.luck) }
+  claim before ValueBuyer.decide(_, given, value) {
+    identical(given.luck, draw.luck) and identical(value, @world.fair_value)
+  }
+
   trader = @world.traders[draw.trader]
   account = @market.book.accounts[draw.trader]
   turn = Turn {
@@ -116,6 +155,20 @@ fn Session.decide(self, draw: Draw, tick: Size) -> Decision {
     :trend_follower(follower) => follower.decide(turn)
     :value_buyer(buyer) => buyer.decide(turn, @world.fair_value)
     :seller(seller) => seller.decide(turn, tick)
+  }
+}
+
+// A rule reaches a trader only through the prices and its own account. Nothing that it decides
+// depends on the band, or on whether the market is paused.
+pub proof fn traders_ignore_the_rule(first: Session, second: Session, draw: Draw, tick: Size) {
+  require identical(first.world, second.world)
+  require first.past_prices == second.past_prices
+  require first.market.last_price == second.market.last_price
+  require first.market.book.accounts.get(draw.trader)
+    == second.market.book.accounts.get(draw.trader)
+
+  claim if first.decide(draw, tick) returns one and second.decide(draw, tick) returns other {
+    one == other
   }
 }
 

@@ -3,7 +3,7 @@
 import random
 import ./book { Account }
 import ./orders { TraderId }
-import ./scenario { FairValue, Population, Scenario }
+import ./scenario { FairValue, NamedRule, Population, Scenario }
 import ./traders { MarketMaker, Seller, TrendFollower, ValueBuyer, fraction }
 
 pub type Strategy =
@@ -50,6 +50,14 @@ pub fn World.new(scenario: Scenario, run: Int) -> World {
     path: scenario.fair_value,
     value_rng: random.new(seeds.next()),
     turn_rng: random.new(seeds.next()),
+  }
+}
+
+// Listing other rules in a scenario doesn't change its world.
+pub proof fn rules_are_ignored(scenario: Scenario, rules: List<NamedRule>, run: Int) {
+  claim if World(scenario, run) returns one
+      and World(Scenario { ..scenario, rules }, run) returns other {
+    identical(one, other)
   }
 }
 
