@@ -55,6 +55,38 @@ test "a trend follower chases a move past its threshold" {
   expect follower.decide(turn_at(1100)).text() == "buy 10 at 1111"
 }
 
+test "luck sets a trend follower's threshold from half to one and a half times its figure" {
+  follower = TrendFollower {
+    order_shares: 10,
+    lookback_ticks: 2,
+    threshold_percent: 2,
+    reach_percent: 0,
+  }
+
+  (luck, threshold) = each((-1.0, 10), (0.0, 20), (1.0, 30))
+  expect follower.decide(turn_at(1000 - threshold + 1, luck: luck)).text() == ""
+  expect follower.decide(turn_at(1000 - threshold - 1, luck: luck)).ask is not none
+  expect follower.decide(turn_at(1000 + threshold - 1, luck: luck)).text() == ""
+  expect follower.decide(turn_at(1000 + threshold + 1, luck: luck)).bid is not none
+}
+
+test "a price that hasn't moved is no trend, even to a follower with no threshold" {
+  eager = TrendFollower {
+    order_shares: 1,
+    lookback_ticks: 2,
+    threshold_percent: 0,
+    reach_percent: 0,
+  }
+
+  expect eager.decide(turn_at(1000)).text() == ""
+}
+
+test "a trend is measured from the start of the lookback, or else from the opening" {
+  past_prices: List<Price> = [500, 2000, 800]
+  turn = Turn { ..turn_at(1000), past_prices }
+  expect [1, 2, 3, 4].map(ticks => turn.trend(ticks)) == [0.25, -0.5, 1.0, 1.0]
+}
+
 test "a value buyer goes by its estimate, and not by the last price" {
   buyer = ValueBuyer { order_shares: 10, margin_percent: 10, error_percent: 5 }
   expect buyer.decide(turn_at(700), 2000.0).text() == "buy 10 at 1800, sell 10 at 2200"

@@ -1,3 +1,4 @@
+import ./measures { mean }
 import ./scenario { News }
 
 fn fair_values(scenario: Scenario, run: Int) -> List<F64> {
@@ -41,4 +42,62 @@ test "the seller has every turn, and others their share" {
 
   expect turns[seller_id] == 1000
   expect turns[1..13].all(count => 430 < count < 570)
+}
+
+test "every population is enrolled, with its own account and its chance of a turn" {
+  world = World(example(), 1)
+  expect world.traders.size == 1 + 12 + 40 + 120
+  expect world.traders[seller_id].strategy is :seller(_)
+  expect world.traders[seller_id].opening_account == Account { cash: 0, shares: 20_000 }
+
+  makers = world.traders.filter(trader => trader.strategy is :market_maker(_))
+  followers = world.traders.filter(trader => trader.strategy is :trend_follower(_))
+  buyers = world.traders.filter(trader => trader.strategy is :value_buyer(_))
+  expect_population(makers, 12, Account { cash: 20_000_000, shares: 1000 }, 0.5)
+  expect_population(followers, 40, Account { cash: 5_000_000, shares: 150 }, 0.1)
+  expect_population(buyers, 120, Account { cash: 20_000_000, shares: 500 }, 0.02)
+}
+
+fn expect_population(members: [Trader], count: Int, account: Account, chance: F64) {
+  expect members.size == count
+  expect members.all(trader => trader.opening_account == account and trader.turn_chance == chance)
+}
+
+// The draws of each of the example's first thousand ticks.
+fn thousand_ticks(run: Int = 1) -> List<List<Draw>> {
+  var world = World(example(), run), ticks = List<List<Draw>>()
+  for tick in 0..1000 { ticks.push(world.advance(tick)) }
+  ticks
+}
+
+test "luck is spread evenly from -1 to 1" {
+  lucks = thousand_ticks().flat_map(draws => draws.map(draw => draw.luck))
+  expect lucks.all(luck => -1.0 <= luck <= 1.0)
+  for low in [-1.0, -0.5, 0.0, 0.5] {
+    expect 0.235 < F64(lucks.count(luck => low <= luck < low + 0.5)) / F64(lucks.size) < 0.265
+  }
+}
+
+test "nobody has two turns in a tick, and the seller is as often late as early" {
+  ticks = thousand_ticks()
+  expect ticks.all(draws => Set.of(draws.map(draw => draw.trader)).size == draws.size)
+
+  early = ticks.count(draws => draws[..draws.size / 2].any(draw => draw.trader == seller_id))
+  expect 420 < early < 540
+}
+
+test "each run has turns of its own" { expect thousand_ticks(run: 1) != thousand_ticks(run: 2) }
+
+test "the fair value's steps have no drift, and the volatility as their standard deviation" {
+  path = FairValue { volatility_percent: 0.5 }
+  alone = Scenario { ..example(), fair_value: path, trend_followers: [], value_buyers: [] }
+  var world = World(alone, 1), steps = List<F64>()
+  for tick in 0..10_000 {
+    earlier = world.fair_value
+    _ = world.advance(tick)
+    steps.push((world.fair_value / earlier).ln())
+  }
+
+  expect mean(steps, step => step).abs() < 0.00015
+  expect 0.00485 < mean(steps, step => step * step).sqrt() < 0.00515
 }
