@@ -31,6 +31,12 @@ test "bars share a scale, and pauses are marked below them" {
   expect draw([line]).lines()[1..] == ["fair value  ███", "a           █▄▁", "             -="]
 }
 
+test "a pause is marked from over a tenth of the time, and doubly from over half" {
+  expect [0.1, 0.11, 0.5, 0.51].map(paused => pause_mark(paused)).join("") == " --="
+}
+
+test "the scale is rounded outward" { expect Scale([10.6, 20.4]).legend() == "▁ 10 to █ 21" }
+
 test "a price that never moves is drawn flat" {
   expect draw([Line { name: "a", columns: [column_at(100.0)] }]).ends_with("a           █\n")
 }

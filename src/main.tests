@@ -59,6 +59,16 @@ test "replay prints one run, under a rule or under none" with scenarios {
   })
 }
 
+test "replay plays the seed and the run that it's asked for" with scenarios {
+  busy = scenario.parse(fixtures.busy)
+  (options, seed, run) = each(("", 1, 1), (" --run 3", 1, 3), (" --seed 7 --run 2", 7, 2))
+  samples = session.play(Scenario { ..busy, seed }, busy.rule_named("long"), run)
+  with_tool(() => {
+    expect run_command("replay - --rule long{options}", input: fixtures.busy)
+      == CommandResult { stdout: timeline.render(samples) }
+  })
+}
+
 test "example prints a scenario" with scenarios {
   with_tool(() => {
     expect run_command("example") == CommandResult { stdout: scenario.example }

@@ -30,6 +30,39 @@ test "a number outside its range is refused" {
     == `"seller.reach_percent": must be at least 0 and less than 100`
 }
 
+test "a chance is from 0% to 100%, with two decimal places" {
+  field = `"active_percent": `
+  expect refusal(field + "50", field + each("0", "0.01", "100")) == "accepted"
+  expect refusal(field + "50", field + each("-0.01", "0.001", "100.01"))
+    .starts_with(`"market_makers[0].active_percent": `)
+}
+
+test "the volatility has four decimal places, and is below 100%" {
+  expect refusal("0.03", each("0", "0.0001", "99.9999")) == "accepted"
+  expect refusal("0.03", each("-0.0001", "0.00001", "100"))
+    .starts_with(`"fair_value.volatility_percent": `)
+}
+
+test "news can't take all of the fair value" {
+  expect refusal("[]", `[{"tick": 599, "change_percent": -99.99}]`) == "accepted"
+  expect refusal("[]", `[{"tick": 599, "change_percent": -100}]`)
+    == `"fair_value.news[0].change_percent": must be above -100`
+}
+
+const required_fields = `
+  {
+    "ticks": 1, "opening_price": 1, "fair_value": {"volatility_percent": 0}, "rules": [],
+    "seller": {"shares": 1, "start_tick": 0, "shares_per_tick": 1, "reach_percent": 0}
+  }
+  `
+
+test "the fields that are left out have their defaults" {
+  bare = parse(required_fields)
+  expect bare.seed == 1 and bare.runs == 100 and not bare.seller.catches_up
+  expect bare.depth_within_percent == 2 and bare.repeat_within_ticks == 20
+  expect bare.fair_value.news.is_empty() and bare.market_makers.is_empty()
+}
+
 test "nothing may be scheduled after the close" {
   expect refusal(`"start_tick": 150`, `"start_tick": 599`) == "accepted"
   expect refusal(`"start_tick": 150`, `"start_tick": 600`)

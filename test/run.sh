@@ -19,3 +19,11 @@ expect_line news '^tight, long  *postpones'
 # However the runs are shared among the cores, a seed gives one report.
 "$PROGRAM" example | "$PROGRAM" compare - > again
 cmp crash again
+
+# Output that can't be written is a failure, with an exit code of its own.
+if [ -w /dev/full ]; then
+  code=0
+  "$PROGRAM" example > /dev/full 2> lost || code=$?
+  [ "$code" -eq 3 ]
+  expect_line lost 'output was lost'
+fi
