@@ -82,6 +82,12 @@ pub fn Account.capacity(self, side: orders.Side, limit: Price) -> Int {
 }
 
 pub fn Book.can_back(self, order: Order) -> Bool {
+  claim result
+    == (@accounts.get(order.trader) is some(held) and match order.side {
+      :buy => order.limit * order.shares <= held.cash
+      :sell => order.shares <= held.shares
+    })
+
   @accounts.get(order.trader) is some(account)
     and order.shares <= account.capacity(order.side, order.limit)
 }

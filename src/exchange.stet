@@ -48,7 +48,9 @@ spec fn waiting_limit(arriving: Side, bid: Waiting, ask: Waiting) -> Price {
 // Trades the order against those that are waiting, each at its own price, and leaves the rest of it
 // in the book. It stops short of a trade outside the band, and pauses the market.
 pub fn Exchange.submit(edit self, order: Order) -> List<Trade> {
+  // The first is checked on every order, and the second makes each caller prove that it passes.
   require @book.can_back(order)
+  proved require @book.can_back(order)
 
   // Nothing trades during a pause, and no order can shorten one.
   claim if old @is_paused() {

@@ -25,7 +25,7 @@ pub type State = open | pausing | paused
 type Session { world: World, market: Exchange, past_prices: List<Price> = [], low: Price }
 
 // Returns a sample for each tick.
-pub fn play(scenario: Scenario, rule: Rule?, run: Int) -> List<Sample> {
+pub fn play(scenario: Scenario, rule: Rule?, run: Int) -> List<Sample> uses nothing {
   // The world is made once, and from then on only time moves it, whatever the market does.
   claim World.new.calls.size == 1
   claim before World.new(given, number) { identical(given, scenario) and number == run }
@@ -129,8 +129,13 @@ spec fn shares_decided(decision: Decision, book: Book, ticket: Ticket) -> Int {
 }
 
 fn Session.decide(self, draw: Draw, tick: Size) -> Decision {
-  claim if result.bid is some(bid) { bid.trader == draw.trader and bid.side == :buy }
-  claim if result.ask is some(ask) { ask.trader == draw.trader and ask.side == :sell }
+  claim if result.bid is some(bid) {
+    bid.trader == draw.trader and bid.side == :buy and @market.book.can_back(bid)
+  }
+
+  claim if result.ask is some(ask) {
+    ask.trader == draw.trader and ask.side == :sell and @market.book.can_back(ask)
+  }
 
   // Each kind of trader gets the luck that was drawn for it.
   claim before MarketMaker.decide(_, given) { identical(given.luck, draw.luck) }
