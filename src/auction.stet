@@ -1,5 +1,5 @@
 // The single-price auction that ends a pause.
-import ./book { Book, Trade }
+import ./book { Book, Trade, are_in_turn }
 import ./orders { Price, Ticket }
 
 pub spec fn demand(book: Book, price: Int) -> Int {
@@ -68,6 +68,7 @@ fn clearing_price(book: Book, last_price: Price) -> Price {
 // Trades all that can be traded at one price. That's nothing if no bid reaches an ask.
 pub fn run(edit book: Book, last_price: Price) -> List<Trade> {
   claim every trade in result { trade.price == result[0].price and book.was_fair(trade) }
+  claim are_in_turn(result)
   claim every other: Price {
     matched(old book, other) <= result.sum(trade => trade.shares)
   }
@@ -98,6 +99,7 @@ pub fn run(edit book: Book, last_price: Price) -> List<Trade> {
   var trades = List<Trade>()
   while book.crosses_at(price) {
     invariant every trade in trades { trade.price == price and book.was_fair(trade) }
+    invariant are_in_turn(trades)
     invariant trades.sum(trade => trade.shares) + matched(book, price) == matched(old book, price)
     invariant book.has_settled(old book.accounts, trades)
     invariant every ticket: Ticket {

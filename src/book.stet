@@ -15,6 +15,16 @@ pub spec fn Trade.shares_filled(self, ticket: Ticket) -> Int {
   if ticket == @bid.ticket(:buy) or ticket == @ask.ticket(:sell) { @shares } else { 0 }
 }
 
+// Whether no order traded before one that was ahead of it.
+pub spec fn are_in_turn(trades: [Trade]) -> Bool {
+  every later in 0..trades.size {
+    every earlier in 0..later {
+      not is_ahead(:buy, trades[later].bid, trades[earlier].bid)
+        and not is_ahead(:sell, trades[later].ask, trades[earlier].ask)
+    }
+  }
+}
+
 pub type Book {
   pub readonly accounts: List<Account>,
   pub readonly bids: Queue,
@@ -137,6 +147,7 @@ pub fn Book.cross(edit self, price: Price) -> Trade {
   require @crosses_at(price)
   claim @total_cash() == old @total_cash() and @total_shares() == old @total_shares()
   claim result.price == price and @was_fair(result)
+  claim result.bid == (old @bids.orders)[0] and result.ask == (old @asks.orders)[0]
 
   // The two orders shrink by just these shares, and no other order changes.
   claim every ticket: Ticket {

@@ -1,7 +1,7 @@
 // Continuous trading, the pause when a price would leave the band, and the reopening.
 import ./auction
 import ./band { Band, Rule }
-import ./book { Account, Book, Trade }
+import ./book { Account, Book, Trade, are_in_turn }
 import ./orders { Order, Price, Side, Ticket, TraderId, Waiting }
 
 pub type Exchange {
@@ -97,6 +97,7 @@ pub fn Exchange.submit(edit self, order: Order) -> List<Trade> {
 
   claim @book.has_settled(old @book.accounts, result)
   claim every trade in result { @book.was_fair(trade) }
+  claim are_in_turn(result)
   claim if old @band is some(band) {
     every trade in result { band.contains(trade.price) }
   }
@@ -107,6 +108,7 @@ pub fn Exchange.submit(edit self, order: Order) -> List<Trade> {
 
   while @book.is_crossed() {
     invariant every trade in trades { @book.was_fair(trade) }
+    invariant are_in_turn(trades)
     invariant every trade in trades {
       trade.shares_filled(old @book.ticket_for(order)) == trade.shares
         and trade.price == waiting_limit(order.side, trade.bid, trade.ask)
@@ -180,6 +182,7 @@ pub fn Exchange.next_tick(edit self) -> List<Trade> {
 
   claim @book.has_settled(old @book.accounts, result)
   claim every trade in result { trade.price == result[0].price and @book.was_fair(trade) }
+  claim are_in_turn(result)
   claim every ticket: Ticket {
     @book.shares_of(ticket)
       == old @book.shares_of(ticket) - result.sum(trade => trade.shares_filled(ticket))
