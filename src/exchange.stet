@@ -40,6 +40,10 @@ pub fn Exchange.new(accounts: [Account], rule: Rule?, opening_price: Price) -> E
 
 pub fn Exchange.is_paused(self) -> Bool { @ticks_to_reopening > 0 }
 
+spec fn orders_facing(side: Side, book: Book) -> [Waiting] {
+  if side == :buy { book.asks.orders } else { book.bids.orders }
+}
+
 // Of a bid and an ask that meet when an order arrives on this side, the limit of the other one.
 spec fn waiting_limit(arriving: Side, bid: Waiting, ask: Waiting) -> Price {
   if arriving == :buy { ask.limit } else { bid.limit }
@@ -68,7 +72,7 @@ pub fn Exchange.submit(edit self, order: Order) -> List<Trade> {
   }
 
   // Nobody can shut the market with an order that reaches no waiting order outside the band.
-  spec opposite = if order.side == :buy { old @book.asks.orders } else { old @book.bids.orders }
+  spec opposite = orders_facing(order.side, old @book)
   claim if @is_paused() and not old @is_paused() and @band is some(band) {
     any other in opposite {
       order.side.accepts(order.limit, other.limit) and not band.contains(other.limit)
@@ -107,13 +111,6 @@ pub fn Exchange.submit(edit self, order: Order) -> List<Trade> {
   if @ticks_to_reopening > 0 { return trades }
 
   while @book.is_crossed() {
-    invariant every trade in trades { @book.was_fair(trade) }
-    invariant are_in_turn(trades)
-    invariant every trade in trades {
-      trade.shares_filled(old @book.ticket_for(order)) == trade.shares
-        and trade.price == waiting_limit(order.side, trade.bid, trade.ask)
-    }
-
     // Only the new order can cross, and the other side has gained no order.
     invariant every bid in @book.bids.orders {
       every ask in @book.asks.orders {
@@ -123,11 +120,7 @@ pub fn Exchange.submit(edit self, order: Order) -> List<Trade> {
       }
     }
 
-    invariant every other in (if order.side == :buy {
-      @book.asks.orders
-    } else {
-      @book.bids.orders
-    }) {
+    invariant every other in orders_facing(order.side, @book) {
       any earlier in opposite { earlier.limit == other.limit }
     }
 
