@@ -6,11 +6,11 @@
 - Should traders see an indicative auction price during a pause, as on many exchanges? Here they see only the last trade's price.
 
 ## Rules that always hold
-1. No share and no cash is ever made or lost.
+1. No share and no cash is ever made or lost, and only a trade moves any.
 2. Nothing trades during a pause.
-3. Nobody jumps the queue: waiting orders fill by price, and then by arrival.
+3. Nobody jumps the queue: waiting orders fill by price, and then by arrival. An order waits until it's filled or its own trader withdraws it.
 4. The market reopens at one price, and no other price would have matched more shares.
-5. Apart from a reopening, nothing trades outside the band. The market pauses instead.
+5. Apart from a reopening, nothing trades outside the band. The market pauses instead, and for no other reason.
 6. Nobody trades at a worse price than they named, or spends cash or shares that they don't have.
 7. The comparison is fair: a seed gives every rule the same fair value and the same traders with the same luck, every time.
 
@@ -25,6 +25,7 @@
 - The book starts empty, so a sale at the very start meets few bids.
 - On each turn, a market maker's spread and a trend follower's threshold are drawn from half to one and a half times the scenario's figure.
 - Paused ticks count toward price error and depth, and depth includes orders that are priced past the last price.
+- A verdict's confidence interval is a little wide for some numbers of runs, up to 96.2% at 20 runs, and is never under 95%.
 - In `replay`, the state `pausing` marks the first tick of a pause.
 - The lowest price is 1. If the fair value rounds to less, or outgrows 64 bits, the command fails.
 - A scenario is refused if it has an unknown field, a sale or news after the close, two rules with one name, a rule named `none`, or totals that don't fit in 64 bits.

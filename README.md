@@ -62,14 +62,27 @@ A verdict pairs each run with the same run under no rule. A change counts if its
 5. **no clear effect.**
 
 ## What's proved, and what's tested
-Proved, for any orders:
-- The totals of shares and of cash never change, and a trade changes just its buyer's and its seller's accounts.
+Proved of the exchange, for any orders and any rule:
+- The totals of shares and of cash never change. The trades that it reports, each paid for at its price, are all that happens to the accounts.
+- An order enters the book whole, and keeps its limit, its place and its unfilled shares until it's filled, or its own trader withdraws or replaces it.
 - Nothing trades during a pause, and a pause lasts as long as its rule says.
-- No trade passes over an order that's left waiting with a better price, or with the same price and an earlier arrival. An open market never leaves a buyer and a seller waiting if they could trade.
-- A reopening trades at one price, and no price would have matched more shares.
-- Apart from a reopening, nothing trades outside the band. Where the band is centered, and that the market pauses only at its edge, are only tested.
+- No trade passes over an order with a better price, or with the same price and an earlier arrival. An open market never leaves a buyer and a seller waiting if they could trade, and its trades take the waiting order's price.
+- A reopening trades at one price, and no price would have matched more shares. Of the prices that leave no better-priced order unfilled, it's the nearest to the last.
+- Apart from a reopening, nothing trades outside the band, and the market pauses only when the next trade would.
+- The band is centered on the price of the opening or the last reopening. A moving band then follows the average of the prices at which the latest ticks ended.
 - Nobody trades at a worse price than their limit, and no account goes below zero.
 
-Checked on every order: that its trader has the cash or the shares. Arithmetic is checked for overflow.
+Proved of a session:
+- Its fair value and its turns come from the scenario and the run's number, whatever the rule and whatever the market does. Every turn that's drawn is taken, in order and with its luck, in a pause too.
+- Given the same prices, account and luck, a trader decides the same under any rule, paused or not.
+- A turn withdraws all of that trader's waiting orders, and nobody else's. In a pause, the book then gets just the orders that the trader decided on.
+- No trader sends an order that its account can't back.
 
-Only tested: which price a continuous trade takes and how a tie between auction prices is broken (both against a plain model of the exchange), the traders' behavior, that every rule meets the same seeded world, reading scenarios, and the figures, verdicts and chart.
+The proofs say nothing of a run that stops with an error. Arithmetic is checked for overflow as it runs, and each order is checked against its account once more.
+
+Only tested:
+- That a session shows each trader the right prices, sends all of its orders while the market is open, and records the right figures for each tick. Whole sessions are compared with one script of draws, played on a plain model of the exchange.
+- That `compare` and `replay` give each rule the same runs, and that a seed gives the same report each time.
+- The spread of the random draws, and what each kind of trader decides.
+- Reading scenarios, and the figures and the chart.
+- The verdicts and their confidence intervals. It's proved only that "calms" takes a fall that was found smaller, with no more held back and no larger error.
