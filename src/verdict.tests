@@ -1,5 +1,7 @@
 import math
+import ./comparison
 import ./measures { Pauses }
+import ./scenario { Scenario }
 
 const crash = Measures {
   price_error: 0.02,
@@ -124,4 +126,22 @@ test "each run is set against the same run under no rule" {
   ruled = falls.map(fall => Measures { ..paused, fall: fall - 0.06 })
   expect judge(baseline, ruled) == :calms
   expect judge(baseline, ruled.reversed()) == :unclear
+}
+
+const bad_news: Str = embed "../scenarios/bad-news.json"
+
+// The verdict on "wide, long" if the news is this, and the sale still begins at tick 150.
+fn verdict_after(news: Str) -> Verdict {
+  written = scenario.parse(bad_news.replace(`"tick": 150, "change_percent": -15`, news))
+  found =
+    comparison.compare(Scenario { ..written, runs: 20, ticks: 400, rules: [written.rules[3]] })
+  judge(found.baseline.runs, found.ruled[0].runs)
+}
+
+test "a rule that puts off an earlier fall until the sale has postponed it" {
+  expect verdict_after(`"tick": 100, "change_percent": -15`) == :postpones
+}
+
+test "a rule that puts off an earlier rise until the sale hasn't calmed anything" {
+  expect verdict_after(`"tick": 70, "change_percent": 15`) == :unclear
 }
