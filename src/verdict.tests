@@ -1,7 +1,10 @@
 import math
 import ./comparison
+import ./fixtures
 import ./measures { Pauses }
+import ./orders { Price }
 import ./scenario { Scenario }
+import ./session { Sample }
 
 const crash = Measures {
   price_error: 0.02,
@@ -144,4 +147,46 @@ test "a rule that puts off an earlier fall until the sale has postponed it" {
 
 test "a rule that puts off an earlier rise until the sale hasn't calmed anything" {
   expect verdict_after(`"tick": 70, "change_percent": 15`) == :unclear
+}
+
+// A session that pauses at the price `start`, and then drops to `low` as the sale begins.
+fn measure_drop(start: Price, low: Price) -> Measures {
+  first = Sample {
+    fair_value: 100.0,
+    price: start,
+    low: start,
+    state: :pausing,
+    bid_depth: 0,
+    ask_depth: 0,
+    unsold: 0,
+  }
+
+  second = Sample { ..first, price: low, low, state: :open }
+  measures.measure(scenario.parse(fixtures.tiny), [first, second])
+}
+
+type Start = Int where 80 <= it <= 120
+type Drop = Int where 0 <= it <= 40
+
+test "a verdict on the fall agrees with the prices, wherever the sale found them" (
+  free_start: Start,
+  free_drop: Drop,
+  start: Start,
+  drop: Drop,
+) {
+  free_low = free_start - free_drop
+  low = start - drop
+  free = measure_drop(free_start, free_low)
+  ruled = measure_drop(start, low)
+  found = judge([free, free], [ruled, ruled])
+
+  // No rule is blamed or praised for a fall that only began from somewhere else.
+  if found == :deepens { expect low < free_low and ruled.fall > free.fall }
+  if found is :calms | :misprices { expect low > free_low and ruled.fall < free.fall }
+
+  // And a plain difference is always reported.
+  if 5 * (free_low - low) > free_drop and ruled.fall > 1.2 * free.fall { expect found == :deepens }
+  if 5 * (low - free_low) > free_drop and ruled.fall < 0.8 * free.fall {
+    expect found is :calms | :misprices
+  }
 }
