@@ -58,8 +58,10 @@ A verdict pairs each run with the same run under no rule. A change counts if its
 1. **deepens:** the fall is larger.
 2. **postpones:** more is left unsold, or the market more often closes paused.
 3. **calms:** the fall is smaller, and the price error isn't larger. If the error is larger, it's **mixed**.
-4. **postpones:** the fall takes longer.
+4. **postpones:** the fall takes longer, or it looks larger only because it began higher.
 5. **no clear effect.**
+
+A rule that pauses before the sale meets it at a price of its own, and the table shows its fall from there. So a fall counts as larger or smaller only if it still is when both runs are measured from the higher of their two prices. It began higher if those differ by more than a tenth of the fall under no rule.
 
 ## What's proved, and what's tested
 Proved of the exchange, for any orders and any rule:

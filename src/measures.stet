@@ -1,12 +1,14 @@
 // Boils a session down to the numbers by which rules are compared.
+import ./orders { Price }
 import ./scenario { Scenario }
 import ./session { Sample }
 
 // Pauses are counted over the whole session, and the rest from the seller's first tick on.
 pub data Measures {
   price_error: F64,  // The average distance of the price from the fair value, as a fraction of it.
-  fall: F64,         // From the price before the sale to the lowest after, as a fraction.
-  fall_ticks: Int,   // How long nine tenths of that fall took.
+  price_before: Price,
+  fall: F64,        // From the price before the sale to the lowest after, as a fraction.
+  fall_ticks: Int,  // How long nine tenths of that fall took.
   bid_depth: F64,
   ask_depth: F64,
   thinnest_bids: Int,
@@ -29,6 +31,7 @@ pub fn measure(scenario: Scenario, samples: [Sample]) -> Measures {
 
   Measures {
     price_error: mean(sale, sample => (F64(sample.price) / sample.fair_value - 1.0).abs()),
+    price_before,
     fall: drop / F64(price_before),
 
     // The very lowest tick would be a poor measure, since a price that stays down wanders.

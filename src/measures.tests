@@ -55,6 +55,7 @@ test "only pauses are counted before the sale, and the close is the very last ti
 
   expect measure(late, samples) == Measures {
     price_error: 0.25,
+    price_before: 200,
     fall: 0.5,
     fall_ticks: 1,
     bid_depth: 25.0,

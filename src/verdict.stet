@@ -25,32 +25,56 @@ pub fn judge(baseline: [Measures], ruled: [Measures]) -> Verdict {
   is_held_back = pairs.change(0.1, run => run.unsold) == :higher
     or pairs.change(0.1, run => if run.closed_paused { 1.0 } else { 0.0 }) == :higher
 
-  weigh(
-    pairs.relative_change(run => run.fall),
-    is_held_back,
-    pairs.relative_change(run => run.price_error),
-    pairs.relative_change(run => F64(run.fall_ticks)),
-  )
+  // A rule that has paused before the sale meets it at another price. Its fall may then differ just
+  // for that reason, so the two falls are also compared from one price.
+  fall = pairs.relative_change(run => run.fall)
+  aligned = Pairs { baseline: align(baseline, ruled), ruled: align(ruled, baseline) }
+  aligned_fall = aligned.relative_change(run => run.fall)
+
+  drop = mean(baseline, run => run.fall * F64(run.price_before))
+  began_higher = pairs.change(0.1 * drop, run => F64(run.price_before)) == :higher
+  is_later = pairs.relative_change(run => F64(run.fall_ticks)) == :higher
+    or (fall == :higher and began_higher)
+
+  weigh(fall, aligned_fall, is_held_back, pairs.relative_change(run => run.price_error), is_later)
 }
 
-table weigh(fall: Change, is_held_back: Bool, price_error: Change, fall_ticks: Change) -> Verdict {
-  :higher | _    | _               | _       => :deepens
-  _       | true | _               | _       => :holds_back
-  :lower  | _    | :lower or :same | _       => :calms
-  :lower  | _    | :higher         | _       => :misprices
-  :same   | _    | _               | :higher => :postpones
-  :same   | _    | _               | _       => :unclear
+// Each run, with its fall measured from its own price before the sale or the other's, whichever is
+// higher.
+fn align(runs: [Measures], others: [Measures]) -> List<Measures> {
+  List.filled_by(runs.size, at => {
+    run = runs[at]
+    price_before = max(run.price_before, others[at].price_before)
+    ratio = F64(run.price_before) / F64(price_before)
+    Measures { ..run, price_before, fall: 1.0 - ratio + ratio * run.fall }
+  })
 }
 
-// A rule can't earn "calms" by keeping the market shut, or the price wrong.
-pub proof fn calm_is_earned(
+table weigh(
   fall: Change,
+  aligned_fall: Change,
   is_held_back: Bool,
   price_error: Change,
-  fall_ticks: Change,
+  is_later: Bool,
+) -> Verdict {
+  :higher | :higher | _    | _               | _     => :deepens
+  _       | _       | true | _               | _     => :holds_back
+  :lower  | :lower  | _    | :lower or :same | _     => :calms
+  :lower  | :lower  | _    | :higher         | _     => :misprices
+  _       | _       | _    | _               | true  => :postpones
+  _       | _       | _    | _               | false => :unclear
+}
+
+// A rule can't earn "calms" by keeping the market shut or the price wrong, or by starting lower.
+pub proof fn calm_is_earned(
+  fall: Change,
+  aligned_fall: Change,
+  is_held_back: Bool,
+  price_error: Change,
+  is_later: Bool,
 ) {
-  claim (weigh(fall, is_held_back, price_error, fall_ticks) == :calms)
-    == (fall == :lower and not is_held_back and price_error != :higher)
+  claim (weigh(fall, aligned_fall, is_held_back, price_error, is_later) == :calms)
+    == (fall == :lower and aligned_fall == :lower and not is_held_back and price_error != :higher)
 }
 
 type Pairs { baseline: [Measures], ruled: [Measures] }

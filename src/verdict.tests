@@ -8,6 +8,7 @@ import ./session { Sample }
 
 const crash = Measures {
   price_error: 0.02,
+  price_before: 1000,
   fall: 0.2,
   fall_ticks: 50,
   bid_depth: 100.0,
@@ -131,6 +132,23 @@ test "each run is set against the same run under no rule" {
   expect judge(baseline, ruled.reversed()) == :unclear
 }
 
+// The fall in `crash` is from 1000 to 800.
+fn verdict_if_from(start: Price, low: Price) -> Verdict {
+  verdict_if_always(Measures { ..paused, price_before: start, fall: 1.0 - F64(low) / F64(start) })
+}
+
+test "a larger or a smaller fall has to differ by just over a tenth from the higher start too" {
+  expect verdict_if_from(1100, low: 771) == :postpones
+  expect verdict_if_from(1100, low: 769) == :deepens
+  expect verdict_if_from(900, low: 819) == :unclear and verdict_if_from(900, low: 821) == :calms
+}
+
+test "a larger fall to the same low is a later one, if it began just over a tenth higher" {
+  expect verdict_if_from(1019, low: 790) == :unclear
+  expect verdict_if_from(1021, low: 790) == :postpones
+  expect verdict_if_from(1100, low: 880) == :unclear
+}
+
 const bad_news: Str = embed "../scenarios/bad-news.json"
 
 // The verdict on "wide, long" if the news is this, and the sale still begins at tick 150.
@@ -185,8 +203,9 @@ test "a verdict on the fall agrees with the prices, wherever the sale found them
   if found is :calms | :misprices { expect low > free_low and ruled.fall < free.fall }
 
   // And a plain difference is always reported.
-  if 5 * (free_low - low) > free_drop and ruled.fall > 1.2 * free.fall { expect found == :deepens }
-  if 5 * (low - free_low) > free_drop and ruled.fall < 0.8 * free.fall {
+  whole_drop = max(start, free_start) - free_low
+  if 5 * (free_low - low) > whole_drop and ruled.fall > 1.2 * free.fall { expect found == :deepens }
+  if 5 * (low - free_low) > whole_drop and ruled.fall < 0.8 * free.fall {
     expect found is :calms | :misprices
   }
 }
