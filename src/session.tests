@@ -24,3 +24,23 @@ test "a rule changes nothing before its first pause, and never the fair value" {
   expect ruled[..first_pause] == free[..first_pause] and ruled != free
   expect ruled.map(sample => sample.fair_value) == free.map(sample => sample.fair_value)
 }
+
+// The seller and the buyer meet at 96 in tick 0, and at 92 in tick 1.
+const two_steps_down = `
+  {
+    "ticks": 2, "opening_price": 100,
+    "fair_value": {"volatility_percent": 0, "news": [{"tick": 1, "change_percent": -4}]},
+    "value_buyers": [{
+      "count": 1, "cash": 9000, "shares": 0, "active_percent": 100,
+      "order_shares": 10, "margin_percent": 4, "error_percent": 0
+    }],
+    "seller": {"shares": 20, "start_tick": 0, "shares_per_tick": 10, "reach_percent": 4},
+    "rules": []
+  }
+  `
+
+test "after the first tick, a moving band is centered on the price at which it ended" {
+  rule = Rule { band_percent: 4.5, pause_ticks: 2, window_ticks: each(1, 2, 30) }
+  samples = play(scenario.parse(two_steps_down), rule, 1)
+  expect samples.map(sample => (sample.price, sample.state)) == [(96, :open), (92, :open)]
+}
