@@ -38,11 +38,15 @@ pub fn play(scenario: Scenario, rule: Rule?, run: Int) -> List<Sample> uses noth
       }
   }
 
-  // So is the exchange, with this rule, and its clock moves once in each tick.
+  // So is the exchange, with this rule.
   claim Exchange.new.calls.size == 1
   claim before Exchange.new(_, given, price) { given == rule and price == scenario.opening_price }
+
+  // Its clock has moved once for each tick that has ended, whenever it's traded on or looked at.
+  claim before Session.take_turn(_, _, tick) { Exchange.next_tick.calls.size == tick }
+  claim before Session.sample { Exchange.next_tick.calls.size == Session.sample.calls.size }
   claim if succeeds {
-    result.size == scenario.ticks and Exchange.next_tick.calls.size == scenario.ticks
+    result.size == scenario.ticks and Session.sample.calls.size == scenario.ticks
   }
 
   var session = Session(scenario, rule, run), samples = List<Sample>()
