@@ -51,6 +51,9 @@ pub fn play(scenario: Scenario, rule: Rule?, run: Int) -> List<Sample> uses noth
 
   var session = Session(scenario, rule, run), samples = List<Sample>()
   for tick in 0..scenario.ticks {
+    invariant Exchange.next_tick.calls.size == max(tick - 1, 0)
+      and Session.sample.calls.size == tick
+
     session.play_tick(tick)
     samples.push(session.sample(scenario.depth_within_percent))
   }
@@ -90,7 +93,7 @@ fn Session.play_tick(edit self, tick: Size) {
 
   @low = @market.last_price
   @past_prices.push(@market.last_price)
-  @note(@market.next_tick())
+  if tick > 0 { @note(@market.next_tick()) }  // A new exchange is already in tick 0.
   for draw in @world.advance(tick) { @take_turn(draw, tick) }
 }
 

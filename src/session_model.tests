@@ -67,7 +67,8 @@ fn Script.play(self, scenario: Scenario, rule: Rule?) -> List<Sample> {
     first_price = market.last_price
     earlier_reopening = market.reopens_at
     past_prices.push(first_price)
-    var fills = market.next_tick()
+    var fills = List<Fill>()
+    while market.now < tick { fills += market.next_tick() }
     for draw in scripted.draws {
       fills += replace_orders(edit market, draw.trader, @decision(tick, draw, market, past_prices))
     }
