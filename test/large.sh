@@ -10,3 +10,15 @@ grep -q '^Against the same runs' report
 "$PROGRAM" example | sed 's/"ticks": 600/"ticks": 200000/' > long.json
 "$PROGRAM" replay long.json --rule moving > long.csv
 [ "$(wc -l < long.csv)" -eq 200001 ]
+
+# A fair value that follows a given path has news in every tick.
+news=$(seq 0 399999 | awk '{ printf "%s{\"tick\": %d, \"change_percent\": %s}", $1 ? "," : "", $1, $1 % 2 ? "-0.01" : "0.01" }')
+cat > path.json <<END
+{
+  "ticks": 400000, "opening_price": 10000, "rules": [],
+  "fair_value": {"volatility_percent": 0, "news": [$news]},
+  "seller": {"shares": 1, "start_tick": 0, "shares_per_tick": 1, "reach_percent": 1}
+}
+END
+timeout 30 "$PROGRAM" replay path.json > path.csv
+tail -n 1 path.csv | grep -q '^399999,9980.02,'
