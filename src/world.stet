@@ -3,7 +3,7 @@
 import random
 import ./book { Account }
 import ./orders { TraderId }
-import ./scenario { FairValue, NamedRule, Population, Scenario }
+import ./scenario { NamedRule, News, Population, Scenario, Volatility }
 import ./traders { MarketMaker, Seller, TrendFollower, ValueBuyer, fraction }
 
 pub type Strategy =
@@ -19,7 +19,8 @@ pub const seller_id = 0
 pub type World {
   pub readonly traders: List<Trader>,
   pub readonly fair_value: F64,
-  path: FairValue,
+  volatility_percent: Volatility,
+  news_by_tick: Map<Size, List<News>>,
 
   // These are apart so that a change to the traders leaves the fair value's path as it was.
   value_rng: random.Rng,
@@ -47,7 +48,8 @@ pub fn World.new(scenario: Scenario, run: Int) -> World {
   World {
     traders: everyone,
     fair_value: F64(scenario.opening_price),
-    path: scenario.fair_value,
+    volatility_percent: scenario.fair_value.volatility_percent,
+    news_by_tick: scenario.fair_value.news.group_by(news => news.tick),
     value_rng: random.new(seeds.next()),
     turn_rng: random.new(seeds.next()),
   }
@@ -93,10 +95,10 @@ pub fn World.advance(edit self, tick: Size) -> List<Draw> {
 }
 
 fn World.move_fair_value(edit self, tick: Size) {
-  volatility = F64(@path.volatility_percent.units) / 1_000_000.0
+  volatility = F64(@volatility_percent.units) / 1_000_000.0
   @fair_value *= (volatility * @value_rng.normal()).exp()
-  for news in @path.news {
-    if news.tick == tick { @fair_value *= 1.0 + fraction(news.change_percent) }
+  if @news_by_tick.get(tick) is some(items) {
+    for news in items { @fair_value *= 1.0 + fraction(news.change_percent) }
   }
 
   if @fair_value.round().to_int(low: 1) is none { fail FairValueOutOfRange { tick } }

@@ -1,5 +1,5 @@
 import ./measures { mean }
-import ./scenario { News }
+import ./scenario { FairValue, News }
 
 fn fair_values(scenario: Scenario, run: Int) -> List<F64> {
   var world = World(scenario, run), values = List<F64>()
@@ -27,6 +27,11 @@ test "the fair value's path depends on the seed and the run, and not on the trad
 test "news moves the fair value at its tick, in whatever order it's listed" {
   news = [News { tick: 3, change_percent: 25 }, News { tick: 1, change_percent: -50 }]
   expect fair_values(with_only_news(news), 1) == [10_000.0, 5000.0, 5000.0, 6250.0]
+}
+
+test "all the news of one tick counts" {
+  news = [News { tick: 1, change_percent: -50 }, News { tick: 1, change_percent: 25 }]
+  expect fair_values(with_only_news(news), 1) == [10_000.0, 6250.0, 6250.0, 6250.0]
 }
 
 test "a fair value outside the range of prices is a failure" {
