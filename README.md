@@ -78,7 +78,7 @@ Proved of a session:
 - Its fair value and its turns come from the scenario and the run's number, whatever the rule and whatever the market does. Every turn that's drawn is taken, in order and with its luck, in a pause too.
 - The exchange's clock keeps step with the session's ticks.
 - Given the same prices, account and luck, a trader decides the same under any rule, paused or not.
-- A turn withdraws all of that trader's waiting orders, and nobody else's. In a pause, the book then gets just the orders that the trader decided on.
+- Orders are placed and withdrawn only in turns. A turn withdraws all of that trader's waiting orders, and nobody else's. In a pause, the book then gets just the orders that the trader decided on.
 - No trader sends an order that its account can't back.
 
 The proofs say nothing of a run that stops with an error. Arithmetic is checked for overflow as it runs, and each order is checked against its account once more.

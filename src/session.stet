@@ -49,6 +49,10 @@ pub fn play(scenario: Scenario, rule: Rule?, run: Int) -> List<Sample> uses noth
     result.size == scenario.ticks and Session.sample.calls.size == scenario.ticks
   }
 
+  // Orders are placed and withdrawn only in their traders' turns.
+  claim never uses Exchange.submit except [Session.take_turn]
+  claim never uses Exchange.cancel except [Session.take_turn]
+
   var session = Session(scenario, rule, run), samples = List<Sample>()
   for tick in 0..scenario.ticks {
     invariant Exchange.next_tick.calls.size == max(tick - 1, 0)
