@@ -4,6 +4,11 @@
 - The spec compares "price bands and pauses". This reads a rule as one band together with one pause. Should a band that only refuses trades, and never pauses, be a rule too?
 - The spec doesn't say what tells a calmed market from a postponed fall. The bench compares each rule with the same sessions run under no rule, and ignores changes of less than a tenth (README.md has the whole test). Is that the right bar? A rule that trims a fall from 25% to 21% counts as calming.
 - Should traders see an indicative auction price during a pause, as on many exchanges? Here they see only the last trade's price.
+- Should a paused close count as postponing when the sale is long over? It does now. With the example's volatility at 0.3%, "tight, long" cuts the fall from 34% to 7% and sells everything, but "postpones", since ordinary drift often has it paused at the close. The alternative is to count only pauses that follow on from the sale.
+- Should the figures start at earlier news, and not at the sale? A fall that's over before the sale isn't measured. With bad-news.json's news at tick 70, "tight, long" "calms" the 1.4% that's left of a 17% fall.
+- Should a verdict need more than two runs? "The fall still comes" means only that it wasn't shown to be smaller. Over 40 seeds of the example, 2 of 200 verdicts said so with two runs, 1 with three, and none with five.
+- Should depth leave out paused ticks? In a pause it's measured around a stale price, and counts orders that can't trade yet, which makes a long pause look deep. In bad-news.json, "tight, long" has 1,640 shares at its thinnest, against 92 with no rule.
+- Are markets of more than a few thousand traders needed? Each turn reads the whole book, so the example would take about two minutes on four cores with 1,700 traders, and hours with 17,000. An indexed book would mend that, and would need the queue's proofs done again.
 
 ## Rules that always hold
 1. No share and no cash is ever made or lost, and only a trade moves any.
@@ -22,11 +27,12 @@
 - In continuous trading, a trade takes the price of the order that was waiting.
 - A trader has at most one order on each side. On its turn it withdraws them and places new ones, which lose their place in the queue.
 - There's no credit and no short selling. An order shrinks to what its account can back.
+- A trader's limit is rounded to the nearest whole price, so low prices distort small percentages. A reach of 1% is nothing at a price of 40, and 2% at 51.
 - The book starts empty, so a sale at the very start meets few bids.
 - On each turn, a market maker's spread and a trend follower's threshold are drawn from half to one and a half times the scenario's figure.
 - Paused ticks count toward price error and depth, and depth includes orders that are priced past the last price.
 - A verdict's confidence interval is a little wide for some numbers of runs, up to 96.2% at 20 runs, and is never under 95%.
-- In `replay`, the state `pausing` marks the first tick of a pause.
+- In `replay`, the state `pausing` marks the first tick of a pause, and `low` includes the price at which the tick began.
 - The lowest price is 1. If the fair value rounds to less, or outgrows 64 bits, the command fails.
 - A scenario is refused if it has an unknown field, a sale or news after the close, two rules with one name, a rule named `none`, or totals that don't fit in 64 bits.
 - Percentages have at most two decimal places, and the volatility four.

@@ -17,7 +17,7 @@ In the example, the fair value holds, and a pause gives buyers time to arrive. T
 
 In scenarios/bad-news.json the fair value drops too, and the same rules only postpone the fall.
 
-A scenario named `-` is read from standard input. The exit code is 1 for a bad scenario, 2 for a bad command line or an unreadable file, and 3 if output was lost.
+A scenario named `-` is read from standard input. The exit code is 1 for a bad scenario, 2 for a bad command line or an unreadable file, 3 if output was lost, and 102 if memory ran out.
 
 ## Scenarios
 A scenario is JSON, like [the example](scenarios/flash-crash.json). Time is in ticks from 0, and prices and cash are whole numbers of one unit, such as cents. A field is required unless a default is given here.
