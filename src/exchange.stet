@@ -124,6 +124,7 @@ pub fn Exchange.submit(edit self, order: Order) -> List<Trade> {
       any earlier in opposite { earlier.limit == other.limit }
     }
 
+    // The trades so far account for all that has changed since the order entered.
     invariant @last_price == (trades.last()?.price else old @last_price)
     invariant @book.has_settled(old @book.accounts, trades)
     invariant every ticket: Ticket {
