@@ -12,6 +12,11 @@ expect_line() {
 "$PROGRAM" compare "$scenarios/flash-crash.json" > crash
 expect_line crash '^tight, long  *calms'
 
+# It still does if the fair value drifts so much that the close is often paused.
+sed 's/"volatility_percent": 0.03/"volatility_percent": 0.3/' "$scenarios/flash-crash.json" |
+  "$PROGRAM" compare - > drift
+expect_line drift '^tight, long  *calms'
+
 # When the fair value falls too, the same pause can only put the fall off.
 "$PROGRAM" compare "$scenarios/bad-news.json" > news
 expect_line news '^tight, long  *postpones'
