@@ -4,7 +4,6 @@
 - The spec compares "price bands and pauses". This reads a rule as one band together with one pause. Should a band that only refuses trades, and never pauses, be a rule too?
 - The spec doesn't say what tells a calmed market from a postponed fall. The bench compares each rule with the same sessions run under no rule, and ignores changes of less than a tenth (README.md has the whole test). Is that the right bar? A rule that trims a fall from 25% to 21% counts as calming.
 - Should traders see an indicative auction price during a pause, as on many exchanges? Here they see only the last trade's price.
-- Should a paused close count as postponing when the sale is long over? It does now. With the example's volatility at 0.3%, "tight, long" cuts the fall from 34% to 7% and sells everything, but "postpones", since ordinary drift often has it paused at the close. The alternative is to count only pauses that follow on from the sale.
 - Should the figures start at earlier news, and not at the sale? A fall that's over before the sale isn't measured. With bad-news.json's news at tick 70, "tight, long" "calms" the 1.4% that's left of a 17% fall.
 - Should a verdict need more than two runs? "The fall still comes" means only that it wasn't shown to be smaller. Over 40 seeds of the example, 2 of 200 verdicts said so with two runs, 1 with three, and none with five.
 - Should depth leave out paused ticks? In a pause it's measured around a stale price, and counts orders that can't trade yet, which makes a long pause look deep. In bad-news.json, "tight, long" has 1,640 shares at its thinnest, against 92 with no rule.
@@ -18,6 +17,7 @@
 5. Apart from a reopening, nothing trades outside the band. The market pauses instead, and for no other reason.
 6. Nobody trades at a worse price than they named, or spends cash or shares that they don't have.
 7. The comparison is fair: a seed gives every rule the same fair value and the same traders with the same luck, every time.
+8. A paused close counts against a rule exactly when that run's fall isn't over.
 
 ## Other rules
 - The trade that would leave the band doesn't happen, and what's left of its order waits for the auction. A trade exactly on the band's edge is allowed.
@@ -32,6 +32,7 @@
 - On each turn, a market maker's spread and a trend follower's threshold are drawn from half to one and a half times the scenario's figure.
 - Paused ticks count toward price error and depth, and depth includes orders that are priced past the last price.
 - A verdict's confidence interval is a little wide for some numbers of runs, up to 96.2% at 20 runs, and is never under 95%.
+- Whether a fall is over goes by the exact fair value at the close, which `replay` rounds to two places. If the price never falls, its low is reached in the first tick that's measured.
 - In `replay`, the state `pausing` marks the first tick of a pause, and `low` includes the price at which the tick began.
 - The lowest price is 1. If the fair value rounds to less, or outgrows 64 bits, the command fails.
 - A scenario is refused if it has an unknown field, a sale or news after the close, two rules with one name, a rule named `none`, or totals that don't fit in 64 bits.

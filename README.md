@@ -30,7 +30,7 @@ A scenario is JSON, like [the example](scenarios/flash-crash.json). Time is in t
 | `rules` | Each has a `name`, and pauses for `pause_ticks` when a trade would be more than `band_percent` from the price of the opening or the last reopening. If it has `window_ticks`, the band follows the average price of that many ticks instead. |
 | `seller` | From `start_tick`, it sells its `shares` at `shares_per_tick`, down to `reach_percent` below the last price. With `catches_up` (false by default), it adds whatever is behind schedule. |
 | `depth_within_percent` | How near the last price an order has to be to count as depth. The default is 2. |
-| `repeat_within_ticks` | How soon after a reopening a pause counts as a repeat. The default is 20. |
+| `repeat_within_ticks` | How soon after a reopening a pause counts as a repeat. The market also has to stay open for longer than this before a fall is over. The default is 20. |
 
 The other three fields are lists of populations, empty by default. A population has a `count` of traders, each with its own `cash` and `shares`, an `active_percent` chance of a turn in each tick, and orders of up to `order_shares`.
 
@@ -56,10 +56,14 @@ Each figure is an average over the runs. Pauses are counted over the whole sessi
 A verdict pairs each run with the same run under no rule. A change counts if its 95% confidence interval leaves out zero, and it's more than a tenth: of the figure under no rule, of the sale for unsold shares, or of the runs for a paused close. A rule that never pauses, or has only one run, isn't judged. Otherwise the first of these that fits applies.
 
 1. **deepens:** the fall is larger.
-2. **postpones:** more is left unsold, or the market more often closes paused.
+2. **postpones:** more is left unsold, or the market more often closes paused when the fall isn't over.
 3. **calms:** the fall is smaller, and the price error isn't larger. If the error is larger, it's **mixed**.
 4. **postpones:** the fall takes longer, or it looks larger only because it began higher.
 5. **no clear effect.**
+
+A run's fall is over when both of these hold. Its paused close then doesn't count toward a verdict, though its unsold shares do, and the tables count every pause.
+- After the first tick in which the fall's low is reached, and not counting that tick, more than `repeat_within_ticks` ticks in a row end with the market open.
+- The fair value at the close isn't below that low.
 
 A rule that pauses before the sale meets it at a price of its own, and the table shows its fall from there. So a fall counts as larger or smaller only if it still is when both runs are measured from the higher of their two prices. It began higher if those differ by more than a tenth of the fall under no rule.
 

@@ -15,6 +15,7 @@ pub data Measures {
   pauses: Pauses,
   unsold: F64,  // The fraction of the sale that was left at the close.
   closed_paused: Bool,
+  is_fall_over: Bool,  // At the close.
 }
 
 pub data Pauses { count: Int = 0, repeats: Int = 0, ticks: Int = 0 }
@@ -25,7 +26,8 @@ pub fn measure(scenario: Scenario, samples: [Sample]) -> Measures {
   start = scenario.seller.start_tick
   sale = samples[start..]
   price_before = if start == 0 { scenario.opening_price } else { samples[start - 1].price }
-  low = sale.map(sample => sample.low).min() else panic("the sale has a tick")
+  low_tick = sale.find_min_by(sample => sample.low) else panic("the sale has a tick")
+  low = sale[low_tick].low
   drop = F64(price_before - low)
   close = samples[samples.size - 1]
 
@@ -43,7 +45,20 @@ pub fn measure(scenario: Scenario, samples: [Sample]) -> Measures {
     pauses: count_pauses(samples.map(sample => sample.state), scenario.repeat_within_ticks),
     unsold: if close.unsold == 0 { 0.0 } else { F64(close.unsold) / F64(scenario.seller.shares) },
     closed_paused: close.state != :open,
+    is_fall_over: stays_open(sale[low_tick + 1..], scenario.repeat_within_ticks)
+      and close.fair_value >= F64(low),
   }
+}
+
+// Whether more than `ticks` in a row end with the market open.
+fn stays_open(samples: [Sample], ticks: Size) -> Bool {
+  var open_ticks = 0
+  for sample in samples {
+    open_ticks = if sample.state == :open { open_ticks + 1 } else { 0 }
+    if open_ticks > ticks { return true }
+  }
+
+  false
 }
 
 // A pause is a repeat if it begins at most `repeat_within` ticks after a reopening.

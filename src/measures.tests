@@ -64,5 +64,6 @@ test "only pauses are counted before the sale, and the close is the very last ti
     pauses: Pauses { count: 2, repeats: 1, ticks: 2 },
     unsold: 0.4,
     closed_paused: true,
+    is_fall_over: false,
   }
 }

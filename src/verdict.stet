@@ -23,7 +23,7 @@ pub fn judge(baseline: [Measures], ruled: [Measures]) -> Verdict {
 
   pairs = Pairs { baseline, ruled }
   is_held_back = pairs.change(0.1, run => run.unsold) == :higher
-    or pairs.change(0.1, run => if run.closed_paused { 1.0 } else { 0.0 }) == :higher
+    or pairs.change(0.1, run => if closed_mid_fall(run) { 1.0 } else { 0.0 }) == :higher
 
   // A rule that has paused before the sale meets it at another price. Its fall may then differ just
   // for that reason, so the two falls are also compared from one price.
@@ -38,6 +38,9 @@ pub fn judge(baseline: [Measures], ruled: [Measures]) -> Verdict {
 
   weigh(fall, aligned_fall, is_held_back, pairs.relative_change(run => run.price_error), is_later)
 }
+
+// Once the fall is over, a paused close has none of it to hold back.
+fn closed_mid_fall(run: Measures) -> Bool { run.closed_paused and not run.is_fall_over }
 
 // Each run, with its fall measured from its own price before the sale or the other's, whichever is
 // higher.

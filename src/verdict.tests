@@ -17,6 +17,7 @@ const crash = Measures {
   pauses: Pauses {},
   unsold: 0.0,
   closed_paused: false,
+  is_fall_over: false,
 }
 
 const paused = Measures { ..crash, pauses: Pauses { count: 1, ticks: 10 } }
@@ -37,6 +38,12 @@ test "each verdict" {
 test "a rule that stops the fall by staying shut has only postponed it" {
   expect verdict_if_always(Measures { ..paused, fall: 0.0, unsold: 0.5 }) == :holds_back
   expect verdict_if_always(Measures { ..paused, fall: 0.0, closed_paused: true }) == :holds_back
+}
+
+test "once the fall is over, a paused close doesn't count, but unsold shares do" {
+  over = Measures { ..paused, fall: 0.1, closed_paused: true, is_fall_over: true }
+  expect verdict_if_always(over) == :calms
+  expect verdict_if_always(Measures { ..over, unsold: 0.5 }) == :holds_back
 }
 
 test "a small change doesn't count, however steady" {
