@@ -21,6 +21,11 @@ expect_line drift '^tight, long  *calms'
 "$PROGRAM" compare "$scenarios/bad-news.json" > news
 expect_line news '^tight, long  *postpones'
 
+# The same goes for a fall that's over before the sale begins.
+sed 's/"tick": 150/"tick": 70/' "$scenarios/bad-news.json" | "$PROGRAM" compare - > early
+expect_line early '^none  *[0-9.]*%  16\.54% '
+expect_line early '^tight, long  *postpones'
+
 # However the runs are shared among the cores, a seed gives one report.
 "$PROGRAM" example | "$PROGRAM" compare - > again
 cmp crash again
