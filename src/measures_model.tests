@@ -1,7 +1,9 @@
 // Tries the figures and the verdicts on drawn sessions, against README.md's words.
+import ./comparison
 import ./fixtures
-import ./measures
-import ./scenario { Scenario }
+import ./measures { mean }
+import ./report
+import ./scenario { FairValue, Jump, News, Scenario }
 import ./session { Sample }
 import ./traders { Seller }
 import ./verdict
@@ -35,9 +37,63 @@ fn sample_at(price: Level, low: Level, state: session.State) -> Sample {
   Sample { fair_value: 100.0, price, low, state, bid_depth: low, ask_depth: price, unsold: 0 }
 }
 
-fn with_sale_at(start_tick: Tick) -> Scenario {
+table Tone    | change_percent: Jump {
+  bad         | -1
+  barely_bad  | -0.01
+  neutral     | 0
+  barely_good | 0.01
+  good        | 1
+}
+
+data Item { tick: Tick, tone: Tone }
+data Schedule { sale_tick: Tick, items: List<Item> }
+
+fn Schedule.as_scenario(self) -> Scenario {
   tiny = scenario.parse(fixtures.tiny)
-  Scenario { ..tiny, seller: Seller { ..tiny.seller, start_tick } }
+  news = @items.map(item => News { tick: item.tick, change_percent: item.tone.change_percent })
+  Scenario {
+    ..tiny,
+    ticks: 6,
+    fair_value: FairValue { volatility_percent: 0, news },
+    seller: Seller { ..tiny.seller, start_tick: @sale_tick },
+  }
+}
+
+// The first tick that has the sale or any bad news.
+fn Schedule.start(self) -> Int {
+  for tick in 0..@sale_tick {
+    if @items.any(item => item.tick == tick and item.tone is :bad | :barely_bad) { return tick }
+  }
+
+  @sale_tick
+}
+
+test "the figures leave out nothing from the first bad news or the sale on" (
+  stretches: List<Stretch>,
+  schedule: Schedule,
+) {
+  samples = samples_of(stretches)
+  found = measures.measure(schedule.as_scenario(), samples)
+
+  start = schedule.start()
+  counted = samples[start..]
+  before = ([100] + samples.map(sample => Int(sample.price)))[start]
+  falls = counted.map(sample => F64(before - sample.low) / F64(before))
+  expect found.price_before == before and found.fall == falls.max()
+  expect found.fall_ticks == falls.find_where(fall => fall >= 0.9 * found.fall)
+  expect found.price_error == mean(counted, sample => (F64(sample.price) / 100.0 - 1.0).abs())
+  expect found.bid_depth == mean(counted, sample => F64(sample.bid_depth))
+  expect found.ask_depth == mean(counted, sample => F64(sample.ask_depth))
+  expect found.thinnest_bids == counted.map(sample => sample.bid_depth).min()
+}
+
+test "the heading says where the figures start, just when that's before the sale" (
+  schedule: Schedule,
+) {
+  chosen = schedule.as_scenario()
+  text = report.render(chosen, comparison.compare(chosen))
+  moved = "Figures count from the bad news at tick {schedule.start()}."
+  expect text.lines()[2] == if schedule.start() < schedule.sale_tick { moved } else { "" }
 }
 
 fn is_over(fall: [Sample], repeat_within: Wait) -> Bool {
@@ -61,7 +117,7 @@ test "a paused close counts against a rule exactly when the fall isn't over" (
   stretches: List<Stretch>,
   close: Stretch,
   closing_value: Halves,
-  start: Tick,
+  schedule: Schedule,
   repeat_within_ticks: Wait,
 ) {
   var ruled = samples_of(stretches + [close])
@@ -69,13 +125,14 @@ test "a paused close counts against a rule exactly when the fall isn't over" (
   ruled[ruled.size - 1].fair_value = F64(closing_value) / 2.0
   free = ruled.map(sample => Sample { ..sample, state: :open })
 
-  chosen = Scenario { ..with_sale_at(start), repeat_within_ticks }
+  chosen = Scenario { ..schedule.as_scenario(), repeat_within_ticks }
   found = verdict.judge(
     List.filled(2, measures.measure(chosen, free)),
     List.filled(2, measures.measure(chosen, ruled)),
   )
 
   // The two sessions differ only in their pauses, so nothing else can tell them apart.
-  counts = ruled[ruled.size - 1].state != :open and not is_over(ruled[start..], repeat_within_ticks)
+  counts = ruled[ruled.size - 1].state != :open
+    and not is_over(ruled[schedule.start()..], repeat_within_ticks)
   expect found == if counts { :holds_back } else { :unclear }
 }
