@@ -4,7 +4,6 @@
 - The spec compares "price bands and pauses". This reads a rule as one band together with one pause. Should a band that only refuses trades, and never pauses, be a rule too?
 - The spec doesn't say what tells a calmed market from a postponed fall. The bench compares each rule with the same sessions run under no rule, and ignores changes of less than a tenth (README.md has the whole test). Is that the right bar? A rule that trims a fall from 25% to 21% counts as calming.
 - Should traders see an indicative auction price during a pause, as on many exchanges? Here they see only the last trade's price.
-- Should the figures start at earlier news, and not at the sale? A fall that's over before the sale isn't measured. With bad-news.json's news at tick 70, "tight, long" "calms" the 1.4% that's left of a 17% fall.
 - Should a verdict need more than two runs? "The fall still comes" means only that it wasn't shown to be smaller. Over 40 seeds of the example, 2 of 200 verdicts said so with two runs, 1 with three, and none with five.
 - Should depth leave out paused ticks? In a pause it's measured around a stale price, and counts orders that can't trade yet, which makes a long pause look deep. In bad-news.json, "tight, long" has 1,640 shares at its thinnest, against 92 with no rule.
 - Are markets of more than a few thousand traders needed? Each turn reads the whole book, so the example would take about two minutes on four cores with 1,700 traders, and hours with 17,000. An indexed book would mend that, and would need the queue's proofs done again.
@@ -18,6 +17,7 @@
 6. Nobody trades at a worse price than they named, or spends cash or shares that they don't have.
 7. The comparison is fair: a seed gives every rule the same fair value and the same traders with the same luck, every time.
 8. A paused close counts against a rule exactly when that run's fall isn't over.
+9. Every rule, and no rule, is measured from the same tick, and no fall from the first bad news on is left out.
 
 ## Other rules
 - The trade that would leave the band doesn't happen, and what's left of its order waits for the auction. A trade exactly on the band's edge is allowed.

@@ -43,12 +43,16 @@ The other three fields are lists of populations, empty by default. A population 
 The example takes a second or two. Time grows in step with ticks, runs and rules, and with the square of the traders: one of its sessions takes about 0.3 s with 1,700 traders, and 40 s with 17,000.
 
 ## The report
-Each figure is an average over the runs. Pauses are counted over the whole session, and the rest from the start of the sale.
+Each figure is an average over the runs. Pauses are counted over the whole session. The rest are counted from one starting tick, which is the same for every rule and for none. That's the start of the sale, or the earliest bad news if it comes before the sale, and then the heading says so:
+
+    Figures count from the bad news at tick 70.
+
+Bad news is any item with a negative `change_percent`, wherever it is in the list. News of zero or more never moves the start. **One small early item of bad news moves the start too.** The averages then take in the quiet ticks before the sale, and the fall and its ticks are counted from that news.
 
 | Column | Meaning |
 |-|-|
 | price error | The average distance of the last price from the fair value. |
-| fall, fall ticks | The drop from the price before the sale to the lowest trade, and how long nine tenths of it took. |
+| fall, fall ticks | The drop from the starting price to the lowest trade, and how long nine tenths of it took. The starting price is the one with which the tick before the start ended, or the opening price for tick 0. |
 | bid depth, ask depth, thinnest | The average shares waiting near the last price, and the bid depth at its lowest. |
 | pauses, repeats, ticks paused | How often the market paused, how often that came soon after a reopening, and for how long in all. |
 | unsold | How much of the sale was left at the close. |
@@ -65,7 +69,7 @@ A run's fall is over when both of these hold. Its paused close then doesn't coun
 - After the first tick in which the fall's low is reached, and not counting that tick, more than `repeat_within_ticks` ticks in a row end with the market open.
 - The fair value at the close isn't below that low.
 
-A rule that pauses before the sale meets it at a price of its own, and the table shows its fall from there. So a fall counts as larger or smaller only if it still is when both runs are measured from the higher of their two prices. It began higher if those differ by more than a tenth of the fall under no rule.
+A rule that pauses before the start has a starting price of its own, and the table shows its fall from there. So a fall counts as larger or smaller only if it still is when both runs are measured from the higher of their two prices. It began higher if those differ by more than a tenth of the fall under no rule.
 
 ## What's proved, and what's tested
 Proved of the exchange, for any orders and any rule:

@@ -3,11 +3,11 @@ import ./orders { Price }
 import ./scenario { Scenario }
 import ./session { Sample }
 
-// Pauses are counted over the whole session, and the rest from the seller's first tick on.
+// Pauses are counted over the whole session, and the rest from the first measured tick on.
 pub data Measures {
   price_error: F64,  // The average distance of the price from the fair value, as a fraction of it.
-  price_before: Price,
-  fall: F64,        // From the price before the sale to the lowest after, as a fraction.
+  price_before: Price,  // The price with which the first measured tick began.
+  fall: F64,  // From that price to the lowest after, as a fraction.
   fall_ticks: Int,  // How long nine tenths of that fall took.
   bid_depth: F64,
   ask_depth: F64,
@@ -23,29 +23,29 @@ pub data Pauses { count: Int = 0, repeats: Int = 0, ticks: Int = 0 }
 pub fn measure(scenario: Scenario, samples: [Sample]) -> Measures {
   require scenario.seller.start_tick < samples.size
 
-  start = scenario.seller.start_tick
-  sale = samples[start..]
+  start = scenario.first_measured_tick()
+  measured = samples[start..]
   price_before = if start == 0 { scenario.opening_price } else { samples[start - 1].price }
-  low_tick = sale.find_min_by(sample => sample.low) else panic("the sale has a tick")
-  low = sale[low_tick].low
+  low_tick = measured.find_min_by(sample => sample.low) else panic("a tick is measured")
+  low = measured[low_tick].low
   drop = F64(price_before - low)
   close = samples[samples.size - 1]
 
   Measures {
-    price_error: mean(sale, sample => (F64(sample.price) / sample.fair_value - 1.0).abs()),
+    price_error: mean(measured, sample => (F64(sample.price) / sample.fair_value - 1.0).abs()),
     price_before,
     fall: drop / F64(price_before),
 
     // The very lowest tick would be a poor measure, since a price that stays down wanders.
-    fall_ticks: sale.find_where(sample => F64(price_before - sample.low) >= 0.9 * drop)
+    fall_ticks: measured.find_where(sample => F64(price_before - sample.low) >= 0.9 * drop)
       else panic("some tick has the low"),
-    bid_depth: mean(sale, sample => F64(sample.bid_depth)),
-    ask_depth: mean(sale, sample => F64(sample.ask_depth)),
-    thinnest_bids: sale.map(sample => sample.bid_depth).min() else panic("the sale has a tick"),
+    bid_depth: mean(measured, sample => F64(sample.bid_depth)),
+    ask_depth: mean(measured, sample => F64(sample.ask_depth)),
+    thinnest_bids: measured.map(sample => sample.bid_depth).min() else panic("a tick is measured"),
     pauses: count_pauses(samples.map(sample => sample.state), scenario.repeat_within_ticks),
     unsold: if close.unsold == 0 { 0.0 } else { F64(close.unsold) / F64(scenario.seller.shares) },
     closed_paused: close.state != :open,
-    is_fall_over: stays_open(sale[low_tick + 1..], scenario.repeat_within_ticks)
+    is_fall_over: stays_open(measured[low_tick + 1..], scenario.repeat_within_ticks)
       and close.fair_value >= F64(low),
   }
 }

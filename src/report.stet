@@ -23,8 +23,15 @@ fn heading(scenario: Scenario) -> Text {
   runs = scenario.runs.with_noun("run", "runs")
   ticks = scenario.ticks.with_noun("tick", "ticks")
   shares = scenario.seller.shares.with_noun("share", "shares")
-  "Averages of {runs} of {ticks}, from seed {scenario.seed}.\n"
+  var text = "Averages of {runs} of {ticks}, from seed {scenario.seed}.\n"
     + "The sale of {shares} begins at tick {scenario.seller.start_tick}.\n"
+
+  start = scenario.first_measured_tick()
+  if start < scenario.seller.start_tick {
+    text.add("Figures count from the bad news at tick {start}.\n")
+  }
+
+  text
 }
 
 fn price_table(outcomes: [Outcome]) -> Text {

@@ -52,6 +52,16 @@ pub fn Scenario.rule_named(self, name: Str) -> Rule? {
   named.rule.value
 }
 
+// The tick from which every rule is measured: the sale's first, or the earliest bad news before it.
+pub fn Scenario.first_measured_tick(self) -> Size {
+  var first = @seller.start_tick
+  for news in @fair_value.news {
+    if news.change_percent < 0 { first = min(first, news.tick) }
+  }
+
+  first
+}
+
 pub fn parse(text: Str) -> Scenario {
   scenario = json.decode_strict<Scenario>(text) catch e { fail Invalid { message: "{e}" } }
 

@@ -25,8 +25,8 @@ pub fn judge(baseline: [Measures], ruled: [Measures]) -> Verdict {
   is_held_back = pairs.change(0.1, run => run.unsold) == :higher
     or pairs.change(0.1, run => if closed_mid_fall(run) { 1.0 } else { 0.0 }) == :higher
 
-  // A rule that has paused before the sale meets it at another price. Its fall may then differ just
-  // for that reason, so the two falls are also compared from one price.
+  // A rule that has paused before the figures start begins its fall at another price. The fall may
+  // then differ just for that reason, so the two falls are also compared from one price.
   fall = pairs.relative_change(run => run.fall)
   aligned = Pairs { baseline: align(baseline, ruled), ruled: align(ruled, baseline) }
   aligned_fall = aligned.relative_change(run => run.fall)
@@ -42,8 +42,7 @@ pub fn judge(baseline: [Measures], ruled: [Measures]) -> Verdict {
 // Once the fall is over, a paused close has none of it to hold back.
 fn closed_mid_fall(run: Measures) -> Bool { run.closed_paused and not run.is_fall_over }
 
-// Each run, with its fall measured from its own price before the sale or the other's, whichever is
-// higher.
+// Each run, with its fall measured from its own starting price or the other's, whichever is higher.
 fn align(runs: [Measures], others: [Measures]) -> List<Measures> {
   List.filled_by(runs.size, at => {
     run = runs[at]
