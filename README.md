@@ -89,11 +89,15 @@ Proved of a session:
 - Orders are placed and withdrawn only in turns. A turn withdraws all of that trader's waiting orders, and nobody else's. In a pause, the book then gets just the orders that the trader decided on.
 - No trader sends an order that its account can't back.
 
+Proved of a run's figures, given the record of its ticks:
+- The fall is measured from the sale or the earliest bad news, whichever comes first, whatever the rule. It goes from the starting price to the lowest of any tick from then on.
+- The fall is found to be over exactly when the two conditions above hold.
+
 The proofs say nothing of a run that stops with an error. Arithmetic is checked for overflow as it runs, and each order is checked against its account once more.
 
 Only tested:
 - That a session shows each trader the right prices, sends all of its orders while the market is open, and records the right figures for each tick. Whole sessions are compared with one script of draws, played on a plain model of the exchange.
 - That `compare` and `replay` give each rule the same runs, and that a seed gives the same report each time.
 - The spread of the random draws, and what each kind of trader decides.
-- Reading scenarios, and the figures and the chart.
-- The verdicts and their confidence intervals. It's proved only that "calms" takes a fall that was found smaller, with no more held back and no larger error.
+- Reading scenarios, the other figures, and the heading, the tables and the chart.
+- The verdicts and their confidence intervals, including that they count a paused close just when the fall isn't over. It's proved only that "calms" takes a fall that was found smaller, with no more held back and no larger error.

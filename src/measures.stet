@@ -23,6 +23,28 @@ pub data Pauses { count: Int = 0, repeats: Int = 0, ticks: Int = 0 }
 pub fn measure(scenario: Scenario, samples: [Sample]) -> Measures {
   require scenario.seller.start_tick < samples.size
 
+  // The fall is from the price before the start to the lowest from then on.
+  spec first = scenario.first_measured_tick()
+  claim result.price_before
+    == if first == 0 { scenario.opening_price } else { samples[first - 1].price }
+  claim every tick in first..samples.size {
+    if is_first_low(samples, first, tick) {
+      identical(
+        result.fall,
+        F64(result.price_before - samples[tick].low) / F64(result.price_before),
+      )
+    }
+  }
+
+  claim result.closed_paused == (samples[samples.size - 1].state != :open)
+  claim every tick in first..samples.size {
+    if is_first_low(samples, first, tick) {
+      result.is_fall_over
+        == (has_open_stretch(samples[tick + 1..], scenario.repeat_within_ticks)
+          and samples[samples.size - 1].fair_value >= F64(samples[tick].low))
+    }
+  }
+
   start = scenario.first_measured_tick()
   measured = samples[start..]
   price_before = if start == 0 { scenario.opening_price } else { samples[start - 1].price }
@@ -50,10 +72,32 @@ pub fn measure(scenario: Scenario, samples: [Sample]) -> Measures {
   }
 }
 
+// Whether `tick` is the first from `start` on to reach the lowest price.
+spec fn is_first_low(samples: [Sample], start: Int, tick: Int) -> Bool {
+  0 <= start <= tick < samples.size
+    and (every earlier in start..tick { samples[earlier].low > samples[tick].low })
+    and (every later in tick..samples.size { samples[later].low >= samples[tick].low })
+}
+
 // Whether more than `ticks` in a row end with the market open.
+spec fn has_open_stretch(samples: [Sample], ticks: Size) -> Bool {
+  any last in ticks..samples.size {
+    every tick in last - ticks..=last { samples[tick].state == :open }
+  }
+}
+
 fn stays_open(samples: [Sample], ticks: Size) -> Bool {
+  claim result == has_open_stretch(samples, ticks)
+
   var open_ticks = 0
-  for sample in samples {
+  for at, sample in samples {
+    invariant 0 <= open_ticks <= min(at, ticks)
+    invariant every tick in at - open_ticks..at { samples[tick].state == :open }
+    invariant open_ticks == at or samples[at - open_ticks - 1].state != :open
+    invariant every last in ticks..at {
+      any tick in last - ticks..=last { samples[tick].state != :open }
+    }
+
     open_ticks = if sample.state == :open { open_ticks + 1 } else { 0 }
     if open_ticks > ticks { return true }
   }

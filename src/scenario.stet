@@ -54,6 +54,14 @@ pub fn Scenario.rule_named(self, name: Str) -> Rule? {
 
 // The tick from which every rule is measured: the sale's first, or the earliest bad news before it.
 pub fn Scenario.first_measured_tick(self) -> Size {
+  claim result <= @seller.start_tick
+  claim every news in @fair_value.news {
+    if news.change_percent < 0 { result <= news.tick }
+  }
+
+  claim result == @seller.start_tick
+    or any news in @fair_value.news { news.change_percent < 0 and news.tick == result }
+
   var first = @seller.start_tick
   for news in @fair_value.news {
     if news.change_percent < 0 { first = min(first, news.tick) }
