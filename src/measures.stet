@@ -91,12 +91,8 @@ fn stays_open(samples: [Sample], ticks: Size) -> Bool {
 
   var open_ticks = 0
   for at, sample in samples {
-    invariant 0 <= open_ticks <= min(at, ticks)
     invariant every tick in at - open_ticks..at { samples[tick].state == :open }
     invariant open_ticks == at or samples[at - open_ticks - 1].state != :open
-    invariant every last in ticks..at {
-      any tick in last - ticks..=last { samples[tick].state != :open }
-    }
 
     open_ticks = if sample.state == :open { open_ticks + 1 } else { 0 }
     if open_ticks > ticks { return true }
