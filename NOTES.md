@@ -1,12 +1,6 @@
 # Notes
 
 ## Open questions
-- The spec compares "price bands and pauses". This reads a rule as one band together with one pause. Should a band that only refuses trades, and never pauses, be a rule too?
-- The spec doesn't say what tells a calmed market from a postponed fall. The bench compares each rule with the same sessions run under no rule, and ignores changes of less than a tenth (README.md has the whole test). Is that the right bar? A rule that trims a fall from 25% to 21% counts as calming.
-- Should traders see an indicative auction price during a pause, as on many exchanges? Here they see only the last trade's price.
-- Should a verdict need more than two runs? "The fall still comes" means only that it wasn't shown to be smaller. Over 40 seeds of the example, 2 of 200 verdicts said so with two runs, 1 with three, and none with five.
-- Should depth leave out paused ticks? In a pause it's measured around a stale price, and counts orders that can't trade yet, which makes a long pause look deep. In bad-news.json, "tight, long" has 1,640 shares at its thinnest, against 92 with no rule.
-- Are markets of more than a few thousand traders needed? Each turn reads the whole book, so the example would take about two minutes on four cores with 1,700 traders, and hours with 17,000. An indexed book would mend that, and would need the queue's proofs done again.
 
 ## Rules that always hold
 1. No share and no cash is ever made or lost, and only a trade moves any.
@@ -20,6 +14,8 @@
 9. Every rule, and no rule, is measured from the same tick, and no fall from the first bad news on is left out.
 
 ## Other rules
+- Traders see no indicative auction price in a pause, only the last trade's price.
+- Markets of up to a few thousand traders have to be practical. Larger ones may be slow.
 - The trade that would leave the band doesn't happen, and what's left of its order waits for the auction. A trade exactly on the band's edge is allowed.
 - A pause of n ticks that begins in tick t ends with an auction at the start of tick t + n. Orders can be placed and withdrawn meanwhile. There's no auction at the close, even if the market is paused.
 - The auction isn't limited by the band. Of the prices that match the most shares, it takes one that leaves no better-priced order unfilled, and of those the nearest to the last price.

@@ -27,7 +27,7 @@ A scenario is JSON, like [the example](scenarios/flash-crash.json). Time is in t
 | `seed`, `runs` | Which sessions to play, and how many under each rule. The defaults are 1 and 100. |
 | `ticks`, `opening_price` | A session's length, and where the price and the fair value start. |
 | `fair_value` | `volatility_percent` is the standard deviation of its step each tick. `news` lists jumps, each a `tick` and a `change_percent`, and is empty by default. |
-| `rules` | Each has a `name`, and pauses for `pause_ticks` when a trade would be more than `band_percent` from the price of the opening or the last reopening. If it has `window_ticks`, the band follows the average price of that many ticks instead. |
+| `rules` | Each is a band with a pause. It has a `name`, and pauses for `pause_ticks` when a trade would be more than `band_percent` from the price of the opening or the last reopening. If it has `window_ticks`, the band follows the average price of that many ticks instead. |
 | `seller` | From `start_tick`, it sells its `shares` at `shares_per_tick`, down to `reach_percent` below the last price. With `catches_up` (false by default), it adds whatever is behind schedule. |
 | `depth_within_percent` | How near the last price an order has to be to count as depth. The default is 2. |
 | `repeat_within_ticks` | How soon after a reopening a pause counts as a repeat. The market also has to stay open for longer than this before a fall is over. The default is 20. |
@@ -57,7 +57,9 @@ Bad news is any item with a negative `change_percent`, wherever it is in the lis
 | pauses, repeats, ticks paused | How often the market paused, how often that came soon after a reopening, and for how long in all. |
 | unsold | How much of the sale was left at the close. |
 
-A verdict pairs each run with the same run under no rule. A change counts if its 95% confidence interval leaves out zero, and it's more than a tenth: of the figure under no rule, of the sale for unsold shares, or of the runs for a paused close. A rule that never pauses, or has only one run, isn't judged. Otherwise the first of these that fits applies.
+A verdict pairs each run with the same run under no rule. A change counts if its 95% confidence interval leaves out zero, and it's more than a tenth: of the figure under no rule, of the sale for unsold shares, or of the runs for a paused close. Two runs are enough for a verdict, but with fewer than about twenty, a real change can go unseen.
+
+A rule that never pauses, or has only one run, isn't judged. Otherwise the first of these that fits applies.
 
 1. **deepens:** the fall is larger.
 2. **postpones:** more is left unsold, or the market more often closes paused when the fall isn't over.
