@@ -1,6 +1,8 @@
 # Notes
 
 ## Open questions
+- Should a fall be measured from the highest price before it? It begins at the starting price, so a rise between early bad news and the sale hides that much of the sale's fall, which strains rule 9. In the example with +40% at tick 20, the fall under no rule is 21.00%. Add -0.01% at tick 10, and it's 0.27%, and "tight, long" goes from "calms" to "mixed".
+- Should "later" be judged in ticks, and not as a tenth of the fall ticks? Quiet ticks after early bad news count toward those, and so raise the bar. Add -0.01% at tick 10 to bad-news.json, and three of its five rules go from "postpones" to "no clear effect".
 
 ## Rules that always hold
 1. No share and no cash is ever made or lost, and only a trade moves any.

@@ -47,7 +47,7 @@ Each figure is an average over the runs. Pauses are counted over the whole sessi
 
     Figures count from the bad news at tick 70.
 
-Bad news is any item with a negative `change_percent`, wherever it is in the list. News of zero or more never moves the start. **One small early item of bad news moves the start too.** The averages then take in the quiet ticks before the sale, and the fall and its ticks are counted from that news.
+Bad news is any item with a negative `change_percent`, wherever it is in the list. News of zero or more never moves the start. **One small early item of bad news moves the start too.** The averages then take in the quiet ticks before the sale, and the fall and its ticks are counted from that news. So a short delay may no longer count as postponing, and a rise in between hides that much of the sale's fall.
 
 | Column | Meaning |
 |-|-|
