@@ -1,8 +1,7 @@
 # Notes
 
 ## Open questions
-- Should a fall be measured from the highest price before it? It begins at the starting price, so a rise between early bad news and the sale hides that much of the sale's fall, which strains rule 9. In the example with +40% at tick 20, the fall under no rule is 21.00%. Add -0.01% at tick 10, and it's 0.27%, and "tight, long" goes from "calms" to "mixed".
-- Should "later" be judged in ticks, and not as a tenth of the fall ticks? Quiet ticks after early bad news count toward those, and so raise the bar. Add -0.01% at tick 10 to bad-news.json, and three of its five rules go from "postpones" to "no clear effect".
+None.
 
 ## Rules that always hold
 1. No share and no cash is ever made or lost, and only a trade moves any.
@@ -13,7 +12,10 @@
 6. Nobody trades at a worse price than they named, or spends cash or shares that they don't have.
 7. The comparison is fair: a seed gives every rule the same fair value and the same traders with the same luck, every time.
 8. A paused close counts against a rule exactly when that run's fall isn't over.
-9. Every rule, and no rule, is measured from the same tick, and no fall from the first bad news on is left out.
+9. Every rule, and no rule, is measured from the same tick, and no tick from the first bad news on is left out.
+10. `rank` has a pick exactly when some rule is eligible. The pick is eligible itself, and no eligible rule beats it.
+11. A rule's fall, price error, ticks paused and verdict in `rank` are what `compare` finds for it, whatever else is listed.
+12. The quiet day has the same traders, turns, luck and random steps of the fair value as the day of the sale.
 
 ## Other rules
 - Traders see no indicative auction price in a pause, only the last trade's price.
@@ -35,3 +37,8 @@
 - The lowest price is 1. If the fair value rounds to less, or outgrows 64 bits, the command fails.
 - A scenario is refused if it has an unknown field, a sale or news after the close, two rules with one name, a rule named `none`, or totals that don't fit in 64 bits.
 - Percentages have at most two decimal places, and the volatility four.
+- `rank` compares ticks paused and needless exactly, so costs that are equal always tie. It compares falls as 64-bit floats, unrounded.
+- Only a grid rule is left out as a repeat. A scenario's own rules are all ranked, even if two are alike or one is named `grid`.
+- `rank` also fails if the fair value leaves its range on the quiet day, or in the runs that judge the pick again.
+- The items of `--bands` and `--pauses` have no spaces around them. A limit has to fit in 64 bits.
+- The numbers of the runs that judge the pick again have no commas, as `replay --run` takes them.
