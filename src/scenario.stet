@@ -70,6 +70,16 @@ pub fn Scenario.first_measured_tick(self) -> Size {
   first
 }
 
+// An ordinary day. The seller stays, with nothing to sell, since without its turns everyone else
+// would draw other luck.
+pub fn Scenario.quiet_day(self) -> Scenario {
+  Scenario {
+    ..self,
+    fair_value: FairValue { ..@fair_value, news: [] },
+    seller: Seller { ..@seller, shares: 0 },
+  }
+}
+
 pub fn parse(text: Str) -> Scenario {
   scenario = json.decode_strict<Scenario>(text) catch e { fail Invalid { message: "{e}" } }
 

@@ -44,3 +44,12 @@ test "after the first tick, a moving band is centered on the price at which it e
   samples = play(scenario.parse(two_steps_down), rule, 1)
   expect samples.map(sample => (sample.price, sample.state)) == [(96, :open), (92, :open)]
 }
+
+test "the quiet day is the day of the sale until that begins, and has nothing to sell" {
+  busy = scenario.parse(fixtures.busy)
+  rule = busy.rule_named(each("none", "instant", "moving"))
+  sale = play(busy, rule, 1).map(sample => Sample { ..sample, unsold: 0 })
+  quiet = play(busy.quiet_day(), rule, 1)
+  expect quiet[..busy.seller.start_tick] == sale[..busy.seller.start_tick] and quiet != sale
+  expect quiet.all(sample => sample.unsold == 0)
+}

@@ -1,3 +1,4 @@
+import ./fixtures
 import ./measures { mean }
 import ./scenario { FairValue, News }
 
@@ -105,4 +106,22 @@ test "the fair value's steps have no drift, and the volatility as their standard
 
   expect mean(steps, step => step).abs() < 0.00015
   expect 0.00485 < mean(steps, step => step * step).sqrt() < 0.00515
+}
+
+test "the quiet day has the same traders, turns, luck and random steps" (seed: Int, run: u16) {
+  busy = Scenario { ..scenario.parse(fixtures.busy), seed }
+  var sale = World(busy, run), quiet = World(busy.quiet_day(), run)
+  expect quiet.traders[1..] == sale.traders[1..]
+  expect quiet.traders[seller_id].opening_account == Account { cash: 0, shares: 0 }
+
+  for tick in 0..busy.ticks {
+    expect quiet.advance(tick) == sale.advance(tick)
+
+    // Only the news, of -8% at tick 20, comes between the two fair values.
+    if tick < 20 {
+      expect sale.fair_value == quiet.fair_value
+    } else {
+      expect (sale.fair_value / quiet.fair_value - 0.92).abs() < 1e-12
+    }
+  }
 }
