@@ -45,3 +45,29 @@ pub const busy = `
     "depth_within_percent": 4.5, "repeat_within_ticks": 3
   }
   `
+
+// A short flash crash, which many rules calm, at different costs.
+pub const crash = `
+  {
+    "seed": 1, "runs": 21, "ticks": 90, "opening_price": 10000,
+    "fair_value": {"volatility_percent": 0.1},
+    "market_makers": [{
+      "count": 3, "cash": 20000000, "shares": 1000, "active_percent": 60, "order_shares": 40,
+      "max_position": 150, "spread_percent": 0.2, "skew_percent": 0.1, "lookback_ticks": 5,
+      "widening": 0.3
+    }],
+    "trend_followers": [{
+      "count": 6, "cash": 5000000, "shares": 100, "active_percent": 20, "order_shares": 20,
+      "lookback_ticks": 6, "threshold_percent": 1.5, "reach_percent": 0.2
+    }],
+    "value_buyers": [{
+      "count": 20, "cash": 20000000, "shares": 200, "active_percent": 8, "order_shares": 70,
+      "margin_percent": 1.5, "error_percent": 2
+    }],
+    "seller": {
+      "shares": 2000, "start_tick": 12, "shares_per_tick": 200, "reach_percent": 2,
+      "catches_up": true
+    },
+    "rules": [{"name": "today", "band_percent": 2, "pause_ticks": 10}]
+  }
+  `

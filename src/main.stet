@@ -2,7 +2,9 @@
 import cli
 import io
 import system
+import ./choice
 import ./comparison
+import ./ranking
 import ./report
 import ./scenario { Scenario }
 import ./session
@@ -13,11 +15,19 @@ import ./world
 type Command =
   | example                                     // print a scenario to start from
   | compare(scenario: cli.FileOrDash, Compare)  // compare a scenario's rules
+  | rank(scenario: cli.FileOrDash, Rank)        // rank rules by what they cost, and pick one
   | replay(scenario: cli.FileOrDash, Replay)    // print one run, tick by tick, as CSV
 
 data Compare {
   seed: Int?,                // use this seed in place of the scenario's
   runs: scenario.RunCount?,  // use this number of runs in place of the scenario's
+}
+
+data Rank {
+  max_paused: choice.Limit?,    // the most ticks that the pick may pause for, on average
+  max_needless: choice.Limit?,  // the same, on a quiet day
+  seed: Int?,                   // use this seed in place of the scenario's
+  runs: scenario.RunCount?,     // use this number of runs in place of the scenario's
 }
 
 data Replay {
@@ -29,20 +39,24 @@ data Replay {
 Command is cli.Cli
 Replay is cli.Cli { rule as "--rule NAME" }
 
-fn load(file: cli.FileOrDash, seed: Int?) -> Scenario {
+fn load(file: cli.FileOrDash, seed: Int?, runs: scenario.RunCount? = none) -> Scenario {
   bytes = io.reader_or_stdin(file.path()).read_all()
   text = bytes.utf8() else fail scenario.Invalid { message: "it isn't UTF-8" }
   written = scenario.parse(text)
-  Scenario { ..written, seed: seed else written.seed }
+  Scenario { ..written, seed: seed else written.seed, runs: runs else written.runs }
 }
 
 fn output_of(command: Command) -> Text {
   match command {
     :example => scenario.example
     :compare(file, options) => {
-      var chosen = load(file, options.seed)
-      if options.runs is some(runs) { chosen.runs = runs }
+      chosen = load(file, options.seed, options.runs)
       report.render(chosen, comparison.compare(chosen))
+    }
+    :rank(file, options) => {
+      chosen = load(file, options.seed, options.runs)
+      limits = choice.Limits { paused: options.max_paused, needless: options.max_needless }
+      report.render_ranking(chosen, ranking.rank(chosen, limits))
     }
     :replay(file, options) => {
       chosen = load(file, options.seed)

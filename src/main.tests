@@ -42,6 +42,35 @@ test "compare reports on a file, or on standard input" with scenarios {
   })
 }
 
+const tiny_ranking = """
+  Averages of 2 runs of 5 ticks, from seed 1.
+  The sale of 10 shares begins at tick 1.
+
+  rule   band / pause    fall  bad fall  price error  ticks paused  needless  verdict       standing
+  none   -             10.00%    10.00%       10.00%          0.00      0.00  -             -
+  tight  5% / 2        10.00%    10.00%        5.00%          2.00      0.00  postpones     -
+  wide   10% / 2       10.00%    10.00%       10.00%          0.00      0.00  never pauses  -
+
+  No rule calms the market within the limits.
+
+  """
+
+test "rank lists equal falls as the scenario does, and succeeds with nothing to pick"
+    with scenarios {
+  with_tool(() => {
+    expect run_command("rank tiny.json") == CommandResult { stdout: tiny_ranking }
+  })
+}
+
+test "rank picks a rule only if it's within the limits" with scenarios {
+  with_tool(() => {
+    expect run_command("rank - --max-paused 23 --max-needless 0", input: fixtures.crash).stdout
+      .contains("calms    pick\n\nPick: today (2% / 10).\n")
+    expect run_command("rank - --max-paused 22", input: fixtures.crash).stdout
+      .ends_with("calms    over limit\n\nNo rule calms the market within the limits.\n")
+  })
+}
+
 const tight_timeline = """
   tick,fair_value,price,low,state,bid_depth,ask_depth,unsold
   0,100.00,100,100,open,10,0,10
@@ -87,6 +116,9 @@ test "each failure has its message and its exit code" with scenarios {
     expect run_command("compare -", input: worthless)
       == failure(1, "the fair value left the range of prices at tick 3")
     expect run_command("compare tiny.json --runs 0").exit_code == 2
+    expect run_command("rank x") == run_command("compare x")
+    expect run_command("rank -", input: `{}`) == run_command("compare -", input: `{}`)
+    expect run_command("rank -", input: worthless) == run_command("compare -", input: worthless)
     expect run_command("replay tiny.json --rule x") == failure(2, `no rule is named "x"`)
     expect run_command("--help").stdout.contains("usage")
   })

@@ -124,6 +124,14 @@ fn count_pauses(states: [session.State], repeat_within: Size) -> Pauses {
   pauses
 }
 
+// The least fall that 95% or more of the runs don't exceed.
+pub fn bad_fall(runs: [Measures]) -> F64 {
+  require not runs.is_empty()
+
+  falls = runs.map(run => run.fall).sorted_by(fall => fall)
+  falls[(95 * falls.size).ceil_div(100) - 1]
+}
+
 pub fn mean<T>(items: [T], value_of: fn(T) -> F64) -> F64 {
   require not items.is_empty()
 

@@ -67,3 +67,14 @@ test "only pauses are counted before the sale, and the close is the very last ti
     is_fall_over: false,
   }
 }
+
+test "the bad fall is the least that 95% or more of the runs don't exceed" {
+  count = each(1..=101)
+  run = measure_tiny(2)
+
+  // The falls are out of order, and some are equal.
+  runs = List.filled_by(count, at => Measures { ..run, fall: F64(at * 37 % 61) / 100.0 })
+  bad = bad_fall(runs)
+  expect 100 * runs.count(other => other.fall <= bad) >= 95 * count
+  expect 100 * runs.count(other => other.fall < bad) < 95 * count
+}

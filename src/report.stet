@@ -1,9 +1,9 @@
-// The comparison, as text for a terminal.
+// A comparison or a ranking, as text for a terminal.
 import unicode
-import ./band { Rule }
 import ./chart
 import ./comparison { Comparison, Outcome }
 import ./measures { Measures, mean }
+import ./ranking { Ranking, Trial }
 import ./scenario { Scenario }
 import ./verdict
 
@@ -63,7 +63,7 @@ fn pause_table(outcomes: [Outcome]) -> Text {
 fn pause_row(outcome: Outcome) -> List<Text> {
   [
     outcome.name,
-    outcome.rule.map(describe) else "-",
+    band_and_pause(outcome),
     number(outcome, 2, run => F64(run.pauses.count)),
     number(outcome, 2, run => F64(run.pauses.repeats)),
     number(outcome, 0, run => F64(run.pauses.ticks)),
@@ -71,7 +71,8 @@ fn pause_row(outcome: Outcome) -> List<Text> {
   ]
 }
 
-fn describe(rule: Rule) -> Text {
+fn band_and_pause(outcome: Outcome) -> Text {
+  rule = outcome.rule else return "-"
   window = rule.window_ticks.map(ticks => " over {ticks}") else ""
   "{rule.band_percent.text().without_trailing_zeros()}%{window} / {rule.pause_ticks}"
 }
@@ -87,6 +88,53 @@ fn verdicts(comparison: Comparison) -> Text {
 
   "Against the same runs with no rule:\n" + unicode.format_table(rows, [])
 }
+
+pub fn render_ranking(scenario: Scenario, ranking: Ranking) -> Text {
+  sections: List<Text> = [
+    heading(scenario),
+    rank_table(ranking),
+    ranking.pick.map(pick_lines) else "No rule calms the market within the limits.\n",
+  ]
+  sections.join("\n")
+}
+
+fn rank_table(ranking: Ranking) -> Text {
+  titles: List<Text> = [
+    "rule", "band / pause", "fall", "bad fall", "price error", "ticks paused", "needless",
+    "verdict", "standing",
+  ]
+
+  // With no rule, the market never pauses.
+  var rows = List<List<Text>>()
+  rows.push(sale_cells(ranking.baseline) + ["0.00", "-", "-"])
+  for entry in ranking.entries {
+    trial = entry.trial
+    rows.push(
+      sale_cells(trial.sale)
+        + [ticks_paused(trial.quiet), trial.verdict.label, entry.standing.label]
+    )
+  }
+
+  unicode.format_table([titles] + rows, [:left, :left, :right, :right, :right, :right, :right])
+}
+
+fn sale_cells(outcome: Outcome) -> List<Text> {
+  [
+    outcome.name,
+    band_and_pause(outcome),
+    percent(outcome, run => run.fall),
+    (100.0 * measures.bad_fall(outcome.runs)).to_fixed(2) + "%",
+    percent(outcome, run => run.price_error),
+    ticks_paused(outcome),
+  ]
+}
+
+fn pick_lines(pick: Trial) -> Text {
+  // As a table's cell, the name has its control characters replaced, as it does in its row.
+  unicode.format_table([["Pick: {pick.sale.name} ({band_and_pause(pick.sale)})."]], [])
+}
+
+fn ticks_paused(outcome: Outcome) -> Text { number(outcome, 2, run => F64(run.pauses.ticks)) }
 
 fn percent(outcome: Outcome, value_of: fn(Measures) -> F64) -> Text {
   number(outcome, 2, run => 100.0 * value_of(run)) + "%"

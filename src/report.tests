@@ -1,4 +1,6 @@
 import random
+import ./choice { Limits }
+import ./fixtures
 
 const largest = "9223372036854775807"
 
@@ -69,4 +71,45 @@ test "a scenario with no rules still shows the market under none" {
   bare = Scenario { ..extreme_scenario(0), rules: [] }
   text = render(bare, comparison.compare(bare))
   expect text.contains("\nnone ") and text.ends_with("The scenario has no rules to compare.\n")
+}
+
+fn ranking_of(chosen: Scenario) -> Text { render_ranking(chosen, ranking.rank(chosen, Limits {})) }
+
+test "numbers at the ends of their ranges give a ranking, with no panic or NaN" (seed: u32) {
+  text = ranking_of(extreme_scenario(seed))
+  expect not text.contains("NaN") and not text.lower_ascii().contains("inf")
+}
+
+test "a ranking of no rules shows the market under none, and has no pick" {
+  text = ranking_of(Scenario { ..extreme_scenario(0), rules: [] })
+  expect text.contains("\nnone ")
+  expect text.ends_with("-\n\nNo rule calms the market within the limits.\n")
+}
+
+test "a line break in the pick's name doesn't start a line" {
+  text = ranking_of(scenario.parse(fixtures.crash.replace("today", `to\nday`)))
+  expect text.contains("\nto\u{FFFD}day ") and text.contains("\nPick: to\u{FFFD}day (2% / 10).\n")
+}
+
+// The cells of each line that's about the rule `name`.
+fn rows_about(name: Str, text: Str) -> List<List<Text>> {
+  text.lines().filter(line => line.starts_with("{name}  ")).map(line => {
+    line.split_text("  ").filter(cell => not cell.is_empty()).map(cell => Text(cell.trim()))
+  })
+}
+
+test "a rule's figures and verdict are compare's for it alone, whatever else is ranked" (
+  seed: Int,
+) {
+  busy = Scenario { ..scenario.parse(fixtures.busy), seed }
+  ranked = ranking_of(busy)
+  for named in busy.rules {
+    alone = Scenario { ..busy, rules: [named] }
+    found = comparison.compare(alone)
+    [prices, _, _, judged] = rows_about(named.name, render(alone, found)) else panic("four rows")
+    row = rows_about(named.name, ranked)[0]
+    expect row[2] == prices[2] and row[4] == prices[1]
+    expect row[5] == mean(found.ruled[0].runs, run => F64(run.pauses.ticks)).to_fixed(2)
+    expect judged[1].starts_with("{row[7]}: ")
+  }
 }

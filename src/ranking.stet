@@ -1,0 +1,56 @@
+// Tries a scenario's rules on the day of the sale and on a quiet day, and ranks them.
+import ./choice { Limits, Score, Scoreboard, Standing }
+import ./comparison { Outcome }
+import ./measures { mean }
+import ./scenario { Scenario }
+import ./verdict { Verdict }
+
+// One rule's runs on both days.
+pub data Trial { sale: Outcome, quiet: Outcome, verdict: Verdict }
+
+pub data Entry { trial: Trial, standing: Standing }
+
+// The entries are in order from the smallest fall.
+pub data Ranking { baseline: Outcome, entries: List<Entry>, pick: Trial? }
+
+pub fn rank(scenario: Scenario, limits: Limits) -> Ranking {
+  round = Round(scenario)
+  board = round.scoreboard(limits)
+  standings = board.standings()
+  order = List.filled_by(round.trials.size, at => at).sorted_by(at => board.scores[at].fall)
+
+  Ranking {
+    baseline: round.baseline,
+    entries: order.map(at => Entry { trial: round.trials[at], standing: standings[at] }),
+    pick: board.pick().map(at => round.trials[at]),
+  }
+}
+
+// A trial of each of a scenario's rules, as they were listed.
+type Round { baseline: Outcome, trials: List<Trial> }
+
+fn Round.new(scenario: Scenario) -> Round {
+  sale = comparison.compare(scenario)
+  quiet = comparison.compare(scenario.quiet_day())
+  trials = List.filled_by(scenario.rules.size, at => Trial {
+    sale: sale.ruled[at],
+    quiet: quiet.ruled[at],
+    verdict: verdict.judge(sale.baseline.runs, sale.ruled[at].runs),
+  })
+
+  Round { baseline: sale.baseline, trials }
+}
+
+fn Round.scoreboard(self, limits: Limits) -> Scoreboard {
+  scores = @trials.map(trial => Score {
+    calms: trial.verdict == :calms,
+    fall: average_fall(trial.sale),
+    paused: total_paused(trial.sale),
+    needless: total_paused(trial.quiet),
+  })
+
+  Scoreboard { runs: @baseline.runs.size, limits, baseline_fall: average_fall(@baseline), scores }
+}
+
+fn average_fall(outcome: Outcome) -> F64 { mean(outcome.runs, run => run.fall) }
+fn total_paused(outcome: Outcome) -> Int { outcome.runs.sum(run => run.pauses.ticks) }
