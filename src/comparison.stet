@@ -9,20 +9,22 @@ import ./session
 pub data Outcome { name: Text, rule: Rule?, runs: List<Measures>, course: List<Column> }
 pub data Comparison { baseline: Outcome, ruled: List<Outcome> }
 
-pub fn compare(scenario: Scenario) -> Comparison {
+// Runs are numbered from 1.
+pub fn compare(scenario: Scenario, first_run: Int = 1) -> Comparison {
   Comparison {
-    baseline: outcome_of(scenario, baseline_name, none),
-    ruled: scenario.rules.map(named => outcome_of(scenario, named.name, named.rule.value)),
+    baseline: outcome_of(scenario, baseline_name, none, first_run),
+    ruled: scenario.rules.map(named => {
+      outcome_of(scenario, named.name, named.rule.value, first_run)
+    }),
   }
 }
 
 // All that is kept of one run.
 data Summary { measures: Measures, columns: List<Column> }
 
-// Runs are numbered from 1.
-fn outcome_of(scenario: Scenario, name: Str, rule: Rule?) -> Outcome {
+fn outcome_of(scenario: Scenario, name: Str, rule: Rule?, first_run: Int) -> Outcome {
   summaries = parallel.filled_by(scenario.runs, index => {
-    samples = session.play(scenario, rule, index + 1)
+    samples = session.play(scenario, rule, first_run + index)
     Summary { measures: measures.measure(scenario, samples), columns: chart.columns_of(samples) }
   })
 

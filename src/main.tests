@@ -71,6 +71,38 @@ test "rank picks a rule only if it's within the limits" with scenarios {
   })
 }
 
+const twins_ranking = """
+  Averages of 7 runs of 90 ticks, from seed 1.
+  The sale of 2,000 shares begins at tick 12.
+
+  rule   band / pause   fall  bad fall  price error  ticks paused  needless  verdict  standing
+  none   -             9.00%    16.17%        0.90%          0.00      0.00  -        -
+  today  2% / 10       4.10%     6.06%        0.97%         21.43      0.00  calms    pick
+  again  2% / 10       4.10%     6.06%        0.97%         21.43      0.00  calms    option
+  wide   5% / 3        6.34%    10.03%        0.88%          3.86      0.00  calms    option
+
+  Pick: today (2% / 10).
+  On runs 8 to 14 it fails: calms, fall 3.70%, ticks paused 22.86, needless 0.00.
+
+  """
+
+const three_rules = `
+  {"name": "wide", "band_percent": 5, "pause_ticks": 3},
+  {"name": "today", "band_percent": 2, "pause_ticks": 10},
+  {"name": "again", "band_percent": 2, "pause_ticks": 10}
+  `
+
+test "rank picks the first of two rules that are alike, and says if it then passes a limit"
+    with scenarios {
+  twins = fixtures.crash
+    .replace(`"runs": 21`, `"runs": 7`)
+    .replace(`{"name": "today", "band_percent": 2, "pause_ticks": 10}`, three_rules)
+  with_tool(() => {
+    expect run_command("rank - --max-paused 22", input: twins)
+      == CommandResult { stdout: twins_ranking }
+  })
+}
+
 const tight_timeline = """
   tick,fair_value,price,low,state,bid_depth,ask_depth,unsold
   0,100.00,100,100,open,10,0,10

@@ -2,7 +2,7 @@
 import ./choice { Limits, Score, Scoreboard, Standing }
 import ./comparison { Outcome }
 import ./measures { mean }
-import ./scenario { Scenario }
+import ./scenario { NamedRule, Scenario }
 import ./verdict { Verdict }
 
 // One rule's runs on both days.
@@ -10,11 +10,14 @@ pub data Trial { sale: Outcome, quiet: Outcome, verdict: Verdict }
 
 pub data Entry { trial: Trial, standing: Standing }
 
+// The best of many may just be lucky, so the pick has a second trial, on the runs that come next.
+pub data Pick { retrial: Trial, first_run: Int, last_run: Int, holds: Bool }
+
 // The entries are in order from the smallest fall.
-pub data Ranking { baseline: Outcome, entries: List<Entry>, pick: Trial? }
+pub data Ranking { baseline: Outcome, entries: List<Entry>, pick: Pick? }
 
 pub fn rank(scenario: Scenario, limits: Limits) -> Ranking {
-  round = Round(scenario)
+  round = Round(scenario, first_run: 1)
   board = round.scoreboard(limits)
   standings = board.standings()
   order = List.filled_by(round.trials.size, at => at).sorted_by(at => board.scores[at].fall)
@@ -22,16 +25,28 @@ pub fn rank(scenario: Scenario, limits: Limits) -> Ranking {
   Ranking {
     baseline: round.baseline,
     entries: order.map(at => Entry { trial: round.trials[at], standing: standings[at] }),
-    pick: board.pick().map(at => round.trials[at]),
+    pick: board.pick().map(at => judge_again(scenario, scenario.rules[at], limits)),
+  }
+}
+
+fn judge_again(scenario: Scenario, picked: NamedRule, limits: Limits) -> Pick {
+  first_run = scenario.runs + 1
+  round = Round(Scenario { ..scenario, rules: [picked] }, first_run)
+  board = round.scoreboard(limits)
+  Pick {
+    retrial: round.trials[0],
+    first_run,
+    last_run: 2 * scenario.runs,
+    holds: board.is_eligible(board.scores[0]),
   }
 }
 
 // A trial of each of a scenario's rules, as they were listed.
 type Round { baseline: Outcome, trials: List<Trial> }
 
-fn Round.new(scenario: Scenario) -> Round {
-  sale = comparison.compare(scenario)
-  quiet = comparison.compare(scenario.quiet_day())
+fn Round.new(scenario: Scenario, first_run: Int) -> Round {
+  sale = comparison.compare(scenario, first_run)
+  quiet = comparison.compare(scenario.quiet_day(), first_run)
   trials = List.filled_by(scenario.rules.size, at => Trial {
     sale: sale.ruled[at],
     quiet: quiet.ruled[at],

@@ -3,7 +3,7 @@ import unicode
 import ./chart
 import ./comparison { Comparison, Outcome }
 import ./measures { Measures, mean }
-import ./ranking { Ranking, Trial }
+import ./ranking { Pick, Ranking }
 import ./scenario { Scenario }
 import ./verdict
 
@@ -129,9 +129,15 @@ fn sale_cells(outcome: Outcome) -> List<Text> {
   ]
 }
 
-fn pick_lines(pick: Trial) -> Text {
+fn pick_lines(pick: Pick) -> Text {
+  sale = pick.retrial.sale
+  finding = if pick.holds { "holds" } else { "fails" }
+
   // As a table's cell, the name has its control characters replaced, as it does in its row.
-  unicode.format_table([["Pick: {pick.sale.name} ({band_and_pause(pick.sale)})."]], [])
+  unicode.format_table([["Pick: {sale.name} ({band_and_pause(sale)})."]], [])
+    + "On runs {pick.first_run} to {pick.last_run} it {finding}: {pick.retrial.verdict.label}, "
+    + "fall {percent(sale, run => run.fall)}, ticks paused {ticks_paused(sale)}, "
+    + "needless {ticks_paused(pick.retrial.quiet)}.\n"
 }
 
 fn ticks_paused(outcome: Outcome) -> Text { number(outcome, 2, run => F64(run.pauses.ticks)) }

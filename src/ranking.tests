@@ -1,0 +1,31 @@
+import ./fixtures
+import ./measures { Measures }
+import ./session
+
+// With a band of 1%, the quiet day has pauses too.
+fn tight() -> Scenario {
+  scenario.parse(fixtures.crash.replace(`"band_percent": 2`, `"band_percent": 1`))
+}
+
+fn runs_22_to_42(day: Scenario, rule_name: Str) -> List<Measures> {
+  List.filled_by(
+    21,
+    at => measures.measure(day, session.play(day, day.rule_named(rule_name), 22 + at)),
+  )
+}
+
+test "the pick is judged again on the next runs of both days, against those runs with no rule" {
+  pick = rank(tight(), Limits {}).pick else panic("it calms")
+  expect pick.first_run == 22 and pick.last_run == 42 and pick.holds
+  expect pick.retrial.sale.runs == runs_22_to_42(tight(), "today")
+  expect pick.retrial.quiet.runs == runs_22_to_42(tight().quiet_day(), "today")
+  expect pick.retrial.verdict
+    == verdict.judge(runs_22_to_42(tight(), "none"), pick.retrial.sale.runs)
+}
+
+test "a pick fails if only its needless passes the limit in the next runs, and stays the pick" {
+  // Its needless is 4.86 at first, and then 6.67.
+  ranking = rank(tight(), Limits { needless: 6 })
+  expect ranking.entries[0].standing == :pick
+  expect ranking.pick is some(pick) and pick.retrial.verdict == :calms and not pick.holds
+}
