@@ -2,8 +2,10 @@
 import cli
 import io
 import system
+import ./band
 import ./choice
 import ./comparison
+import ./grid
 import ./ranking
 import ./report
 import ./scenario { Scenario }
@@ -24,11 +26,17 @@ data Compare {
 }
 
 data Rank {
+  bands: grid.Bands?,           // also try each of these bands, in percent, such as 1,2.5
+  pauses: grid.Pauses?,         // with each of these pauses, in ticks, such as 5,40
+  window: band.Ticks?,          // make those bands follow the average price of this many ticks
   max_paused: choice.Limit?,    // the most ticks that the pick may pause for, on average
   max_needless: choice.Limit?,  // the same, on a quiet day
   seed: Int?,                   // use this seed in place of the scenario's
   runs: scenario.RunCount?,     // use this number of runs in place of the scenario's
 }
+  where bands is none or pauses is not none, "--bands needs --pauses",
+    pauses is none or bands is not none, "--pauses needs --bands",
+    window is none or bands is not none, "--window needs --bands and --pauses"
 
 data Replay {
   rule: Text = scenario.baseline_name,  // the name of the rule
@@ -37,6 +45,7 @@ data Replay {
 }
 
 Command is cli.Cli
+Rank is cli.Cli { bands as "--bands LIST", pauses as "--pauses LIST" }
 Replay is cli.Cli { rule as "--rule NAME" }
 
 fn load(file: cli.FileOrDash, seed: Int?, runs: scenario.RunCount? = none) -> Scenario {
@@ -54,7 +63,11 @@ fn output_of(command: Command) -> Text {
       report.render(chosen, comparison.compare(chosen))
     }
     :rank(file, options) => {
-      chosen = load(file, options.seed, options.runs)
+      var chosen = load(file, options.seed, options.runs)
+      if options.bands is some(bands) and options.pauses is some(pauses) {
+        chosen.rules = grid.candidates(chosen.rules, bands, pauses, options.window)
+      }
+
       limits = choice.Limits { paused: options.max_paused, needless: options.max_needless }
       report.render_ranking(chosen, ranking.rank(chosen, limits))
     }

@@ -103,6 +103,154 @@ test "rank picks the first of two rules that are alike, and says if it then pass
   })
 }
 
+fn expect_ranking(input: Str, options: Str, stdout: Str) {
+  with_tool(() => {
+    expect run_command("rank - {options}", input) == CommandResult { stdout }
+  })
+}
+
+const grid_ranking = """
+  Averages of 21 runs of 90 ticks, from seed 1.
+  The sale of 2,000 shares begins at tick 12.
+
+  rule   band / pause   fall  bad fall  price error  ticks paused  needless  verdict  standing
+  none   -             9.94%    16.17%        1.03%          0.00      0.00  -        -
+  grid   1% / 20       3.35%     3.82%        1.22%         48.52      7.38  calms    option
+  grid   1% / 10       3.77%     4.89%        0.99%         30.43      4.86  calms    pick
+  grid   2% / 20       3.88%     5.87%        1.34%         37.14      0.00  mixed    -
+  grid   5% / 20       4.30%     5.08%        1.32%         17.14      0.00  mixed    -
+  today  2% / 10       4.38%     6.06%        1.04%         22.86      0.00  calms    option
+  grid   5% / 10       4.66%     5.57%        1.00%         10.00      0.00  calms    option
+  grid   1% / 3        5.21%     8.52%        0.92%         15.43      1.29  calms    beaten
+  grid   2% / 3        6.01%    10.49%        0.93%         11.14      0.00  calms    beaten
+  grid   5% / 3        7.19%    10.42%        1.01%          5.29      0.00  calms    option
+
+  Pick: grid (1% / 10).
+  On runs 22 to 42 it holds: calms, fall 3.53%, ticks paused 30.00, needless 6.67.
+
+  """
+
+test "rank tries a grid, without the rule that the scenario has already" with scenarios {
+  expect_ranking(fixtures.crash, "--bands 1,2,5 --pauses 3,10,20", grid_ranking)
+}
+
+const limited_ranking = """
+  Averages of 21 runs of 90 ticks, from seed 1.
+  The sale of 2,000 shares begins at tick 12.
+
+  rule   band / pause   fall  bad fall  price error  ticks paused  needless  verdict  standing
+  none   -             9.94%    16.17%        1.03%          0.00      0.00  -        -
+  grid   1% / 10       3.77%     4.89%        0.99%         30.43      4.86  calms    over limit
+  today  2% / 10       4.38%     6.06%        1.04%         22.86      0.00  calms    over limit
+  grid   5% / 10       4.66%     5.57%        1.00%         10.00      0.00  calms    pick
+  grid   1% / 3        5.21%     8.52%        0.92%         15.43      1.29  calms    over limit
+  grid   5% / 3        7.19%    10.42%        1.01%          5.29      0.00  calms    option
+
+  Pick: grid (5% / 10).
+  On runs 22 to 42 it holds: calms, fall 4.80%, ticks paused 8.57, needless 0.00.
+
+  """
+
+test "a rule that's over a limit neither beats another nor sets the best fall" with scenarios {
+  expect_ranking(
+    fixtures.crash,
+    "--bands 1,5 --pauses 3,10 --max-paused 10 --max-needless 0",
+    limited_ranking,
+  )
+}
+
+const moving_ranking = """
+  Averages of 9 runs of 90 ticks, from seed 1.
+  The sale of 2,000 shares begins at tick 12.
+
+  rule    band / pause       fall  bad fall  price error  ticks paused  needless  verdict       standing
+  none    -                 9.78%    15.72%        1.41%          0.00      0.00  -             -
+  moving  1% over 8 / 10    3.86%     5.71%        1.63%         34.44      5.56  calms         over limit
+  today   2.5% / 10         4.56%     6.21%        1.58%         30.00      1.78  calms         option
+  grid    2.5% over 8 / 10  4.76%     8.36%        1.50%         17.78      0.00  calms         pick
+  grid    60% over 8 / 10   9.78%    15.72%        1.41%          0.00      0.00  never pauses  -
+
+  Pick: grid (2.5% over 8 / 10).
+  On runs 10 to 18 it holds: calms, fall 4.74%, ticks paused 17.78, needless 0.00.
+
+  """
+
+test "a window makes the grid's bands moving, and the quiet day has no good news" with scenarios {
+  moving = `{"name": "moving", "band_percent": 1, "pause_ticks": 10, "window_ticks": 8}`
+  input = fixtures.crash
+    .replace(`"runs": 21`, `"runs": 9`)
+    .replace(`0.1},`, `0.2, "news": [{"tick": 60, "change_percent": 4}]},`)
+    .replace(`2, "pause_ticks": 10}`, `2.5, "pause_ticks": 10}, ` + moving)
+  expect_ranking(
+    input,
+    "--bands 2.5,1,2.5,60 --pauses 10 --window 8 --max-needless 3",
+    moving_ranking,
+  )
+}
+
+const bad_news_ranking = """
+  Averages of 7 runs of 90 ticks, from seed 1.
+  The sale of 400 shares begins at tick 12.
+  Figures count from the bad news at tick 5.
+
+  rule   band / pause    fall  bad fall  price error  ticks paused  needless  verdict    standing
+  none   -             16.44%    17.54%        1.29%          0.00      0.00  -          -
+  grid   1% / 10       15.74%    16.86%        2.67%         25.71      7.00  postpones  -
+  today  2% / 10       16.01%    17.56%        2.61%         17.14      0.00  postpones  -
+  grid   5% / 10       16.20%    17.72%        2.73%         10.00      0.00  postpones  -
+
+  No rule calms the market within the limits.
+
+  """
+
+test "after bad news, no rule calms the market" with scenarios {
+  input = fixtures.crash
+    .replace(`"runs": 21`, `"runs": 7`)
+    .replace(`0.1},`, `0.1, "news": [{"tick": 5, "change_percent": -15}]},`)
+    .replace(`"shares": 2000`, `"shares": 400`)
+  expect_ranking(input, "--bands 1,5 --pauses 10", bad_news_ranking)
+}
+
+const lucky_ranking = """
+  Averages of 5 runs of 90 ticks, from seed 8.
+  The sale of 2,000 shares begins at tick 12.
+
+  rule   band / pause   fall  bad fall  price error  ticks paused  needless  verdict          standing
+  none   -             7.82%    16.96%        0.79%          0.00      0.00  -                -
+  today  2% / 10       4.10%     5.96%        0.98%         22.00      0.00  postpones        -
+  grid   2% / 3        5.11%    11.20%        0.86%         10.20      0.00  calms            pick
+  grid   5% / 3        5.61%     9.49%        0.84%          3.00      0.00  no clear effect  -
+
+  Pick: grid (2% / 3).
+  On runs 6 to 10 it fails: no clear effect, fall 4.23%, ticks paused 9.60, needless 0.00.
+
+  """
+
+test "a lucky pick fails on the next runs" with scenarios {
+  expect_ranking(fixtures.crash, "--bands 2,5 --pauses 3 --seed 8 --runs 5", lucky_ranking)
+}
+
+test "rank names an option that's bad or missing, before it reads the scenario" with scenarios {
+  (options, named) = each(
+    ("--bands 2,5", "needs --pauses"),
+    ("--pauses 10", "needs --bands"),
+    ("--window 8", "needs --bands and --pauses"),
+    ("--window 8 --bands 2", "needs --pauses"),
+    ("--window 8 --pauses 10", "needs --bands"),
+    ("--bands 2,0 --pauses 10", "--bands"),
+    ("--bands '' --pauses 10", "--bands"),
+    ("--bands 2 --pauses 10,", "--pauses"),
+    ("--bands 2 --pauses 10 --window 0", "--window"),
+    ("--max-paused -1", "--max-paused"),
+    ("--max-needless 0.5", "--max-needless"),
+    ("--runs 0", "--runs"),
+  )
+  with_tool(() => {
+    refused = run_command("rank - {options}", input: each(fixtures.crash, "not JSON"))
+    expect refused.exit_code == 2 and refused.stdout == "" and refused.stderr.contains(named)
+  })
+}
+
 const tight_timeline = """
   tick,fair_value,price,low,state,bid_depth,ask_depth,unsold
   0,100.00,100,100,open,10,0,10
