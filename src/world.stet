@@ -24,8 +24,11 @@ pub type World {
 
   // These are apart so that a change to the traders leaves the fair value's path as it was.
   value_rng: random.Rng,
-  turn_rng: random.Rng,
+  lottery: Lottery,
 }
+
+// All that the turns and their luck depend on: each trader's chance, and the random numbers.
+type Lottery { chances: List<F64>, rng: random.Rng }
 
 pub data Draw { trader: TraderId, luck: F64 }
 
@@ -39,10 +42,12 @@ pub fn World.new(scenario: Scenario, run: Int) -> World {
     turn_chance: 1.0,
   }
 
-  var everyone: List<Trader> = [seller]
-  enroll(edit everyone, scenario.market_makers, maker => :market_maker(maker))
-  enroll(edit everyone, scenario.trend_followers, follower => :trend_follower(follower))
-  enroll(edit everyone, scenario.value_buyers, buyer => :value_buyer(buyer))
+  var others = List<Trader>()
+  enroll(edit others, scenario.market_makers, maker => :market_maker(maker))
+  enroll(edit others, scenario.trend_followers, follower => :trend_follower(follower))
+  enroll(edit others, scenario.value_buyers, buyer => :value_buyer(buyer))
+  everyone = [seller] + others
+  chances = everyone.map(trader => trader.turn_chance)
 
   var seeds = random.stream(scenario.seed, run)
   World {
@@ -51,7 +56,7 @@ pub fn World.new(scenario: Scenario, run: Int) -> World {
     volatility_percent: scenario.fair_value.volatility_percent,
     news_by_tick: scenario.fair_value.news.group_by(news => news.tick),
     value_rng: random.new(seeds.next()),
-    turn_rng: random.new(seeds.next()),
+    lottery: Lottery { chances, rng: random.new(seeds.next()) },
   }
 }
 
@@ -61,6 +66,35 @@ pub proof fn rules_are_ignored(scenario: Scenario, rules: List<NamedRule>, run: 
       and World(Scenario { ..scenario, rules }, run) returns other {
     identical(one, other)
   }
+}
+
+// Whether two worlds have the same turns, luck and random steps of the fair value still to come.
+spec fn World.draws_like(self, other: World) -> Bool {
+  identical(@lottery, other.lottery)
+    and identical(@value_rng, other.value_rng)
+    and @volatility_percent == other.volatility_percent
+}
+
+// The quiet day begins like the day of the sale, with the same traders besides the seller.
+pub proof fn quiet_day_begins_alike(scenario: Scenario, run: Int) {
+  claim if World(scenario, run) returns sale and World(scenario.quiet_day(), run) returns quiet {
+    quiet.draws_like(sale)
+      and identical(quiet.fair_value, sale.fair_value)
+      and identical(quiet.traders[1..], sale.traders[1..])
+  }
+}
+
+// From then on, whatever the news, each tick gives both days the same turns and leaves them alike.
+pub fn days_stay_alike(take sale: World, take quiet: World, tick: Size) -> ProofOnly<Bool> {
+  proved require quiet.draws_like(sale)
+  claim if succeeds { result }
+
+  sale_draws = sale.advance(tick)
+  quiet_draws = quiet.advance(tick)
+  prove identical(quiet_draws, sale_draws)
+  prove identical(quiet.lottery, sale.lottery)
+  prove identical(quiet.value_rng, sale.value_rng)
+  proof_only(identical(quiet_draws, sale_draws) and quiet.draws_like(sale))
 }
 
 fn enroll<T>(
@@ -83,14 +117,18 @@ fn enroll<T>(
 // Moves the fair value, and returns this tick's turns in the order in which they're taken.
 pub fn World.advance(edit self, tick: Size) -> List<Draw> {
   @move_fair_value(tick)
+  @lottery.draw()
+}
+
+fn Lottery.draw(edit self) -> List<Draw> {
   var draws = List<Draw>()
-  for id, trader in @traders {
-    if @turn_rng.chance(trader.turn_chance) {
-      draws.push(Draw { trader: id, luck: 2.0 * @turn_rng.float() - 1.0 })
+  for id, chance in @chances {
+    if @rng.chance(chance) {
+      draws.push(Draw { trader: id, luck: 2.0 * @rng.float() - 1.0 })
     }
   }
 
-  @turn_rng.shuffle(edit draws)
+  @rng.shuffle(edit draws)
   draws
 }
 
