@@ -37,7 +37,7 @@ None.
 - The lowest price is 1. If the fair value rounds to less, or outgrows 64 bits, the command fails.
 - A scenario is refused if it has an unknown field, a sale or news after the close, two rules with one name, a rule named `none`, or totals that don't fit in 64 bits.
 - Percentages have at most two decimal places, and the volatility four.
-- `rank` compares ticks paused and needless exactly, so costs that are equal always tie. It compares falls as 64-bit floats, unrounded.
+- `rank` compares ticks paused and needless exactly, so costs that are equal always tie. It compares falls as 64-bit floats, so one that's exactly on the line of a tenth may land on either side.
 - Only a grid rule is left out as a repeat. A scenario's own rules are all ranked, even if two are alike or one is named `grid`.
 - `rank` also fails if the fair value leaves its range on the quiet day, or in the runs that judge the pick again.
 - The items of `--bands` and `--pauses` have no spaces around them. A limit has to fit in 64 bits.

@@ -1,11 +1,12 @@
 # Trading Pause Test Bench
 
-`pausebench` runs invented traders against an order book through a sudden sale. It plays the same seeded sessions under each of your volatility rules, and under none, and says whether each rule calms the market or only postpones the fall. A verdict is about the traders that you described, so try a rule on several scenarios.
+`pausebench` runs invented traders against an order book through a sudden sale. It plays the same seeded sessions under each of your volatility rules, and under none, and says whether each rule calms the market or only postpones the fall. It also ranks the rules by what they cost, and picks one. A verdict is about the traders that you described, so try a rule on several scenarios.
 
     stet build -o tmp/pausebench
     tmp/pausebench example > tmp/crash.json     # a scenario to edit
     tmp/pausebench compare tmp/crash.json       # tables, a chart and verdicts
     tmp/pausebench compare scenarios/bad-news.json --seed 7 --runs 50
+    tmp/pausebench rank tmp/crash.json          # what each rule costs, and which to propose
     tmp/pausebench replay tmp/crash.json --rule moving --run 3    # one run, as CSV
 
 In the example, the fair value holds, and a pause gives buyers time to arrive. This is part of its chart, where `=` and `-` mark pauses:
@@ -73,6 +74,48 @@ A run's fall is over when both of these hold. Its paused close then doesn't coun
 
 A rule that pauses before the start has a starting price of its own, and the table shows its fall from there. So a fall counts as larger or smaller only if it still is when both runs are measured from the higher of their two prices. It began higher if those differ by more than a tenth of the fall under no rule.
 
+## Ranking rules
+    rank SCENARIO [--bands 1,2.5] [--pauses 5,40] [--window N]
+                  [--max-paused N] [--max-needless N] [--seed N] [--runs N]
+
+All five of the example's rules calm the market. `rank tmp/crash.json` shows what each one costs:
+
+    rule          band / pause       fall  bad fall  price error  ticks paused  needless  verdict  standing
+    none          -                25.26%    32.45%        2.21%          0.00      0.00  -        -
+    tight, long   2% / 40           5.00%     6.43%        1.00%        117.80      0.40  calms    pick
+    wide, long    7% / 40           7.60%    11.42%        1.18%         63.00      0.00  calms    option
+    moving        3% over 30 / 20   9.91%    11.61%        1.10%         41.70      0.00  calms    option
+    tight, brief  2% / 3           15.40%    19.88%        1.55%         28.02      0.03  calms    option
+    wide, brief   7% / 3           20.91%    26.79%        2.03%         12.82      0.00  calms    option
+
+    Pick: tight, long (2% / 40).
+    On runs 201 to 400 it holds: calms, fall 4.99%, ticks paused 117.40, needless 0.20.
+
+The candidates are the scenario's rules, and then each of `--bands` with each of `--pauses`, all named `grid`. Those two options need each other. `--window` needs both, and makes the grid's bands moving. A grid rule with the same band, pause and window as an earlier candidate is left out. This tries four more rules, and picks "moving", since "tight, long" is over the limit:
+
+    tmp/pausebench rank tmp/crash.json --bands 1,4 --pauses 10,20 --max-paused 60
+
+The table goes from the smallest fall, with ties as listed. Fall, price error, ticks paused and verdict are as in `compare`.
+
+| Column | Meaning |
+|-|-|
+| bad fall | The least fall that 95% or more of the runs don't exceed. With fewer than twenty runs, that's the worst. |
+| needless | The average ticks paused on a quiet day, which is the same scenario and runs with no news, and a seller who has no shares. |
+
+A rule is *eligible* if it calms, and its ticks paused and needless aren't above `--max-paused` and `--max-needless`. Those are whole numbers from 0, and there's no limit by default. Its standing is the first of these that fits.
+
+1. **-:** it doesn't calm.
+2. **over limit:** it isn't eligible.
+3. **beaten:** another eligible rule is no larger in fall, ticks paused and needless, and smaller in one.
+4. **pick:** it's the cheapest rule that's nearly the best.
+5. **option.**
+
+An eligible rule is nearly the best if its fall exceeds the smallest eligible fall by at most a tenth of the fall under no rule. Of those, the pick has the least ticks paused plus needless, then the smallest fall, and then is the first listed. All comparisons use unrounded averages.
+
+The best of many may just be lucky. So after n runs, the pick is judged again on runs n + 1 to 2n, quiet day included. It `holds` if it's eligible there, and otherwise `fails`, but it stays the pick. With nothing eligible, the report ends "No rule calms the market within the limits.", and the exit code is still 0.
+
+Each candidate plays both days, so it takes about twice as long as in `compare`.
+
 ## What's proved, and what's tested
 Proved of the exchange, for any orders and any rule:
 - The totals of shares and of cash never change. The trades that it reports, each paid for at its price, are all that happens to the accounts.
@@ -90,16 +133,24 @@ Proved of a session:
 - Given the same prices, account and luck, a trader decides the same under any rule, paused or not.
 - Orders are placed and withdrawn only in turns. A turn withdraws all of that trader's waiting orders, and nobody else's. In a pause, the book then gets just the orders that the trader decided on.
 - No trader sends an order that its account can't back.
+- The quiet day has the same traders besides the seller. In every tick it has the same turns and luck as the day of the sale, and the fair value's step comes from the same random numbers and volatility.
 
 Proved of a run's figures, given the record of its ticks:
 - The fall is measured from the sale or the earliest bad news, whichever comes first, whatever the rule. It goes from the starting price to the lowest of any tick from then on.
 - The fall is found to be over exactly when the two conditions above hold.
+
+Proved of a ranking, given each rule's figures and whether it calms:
+- There's a pick exactly when some rule is eligible. It's eligible itself, and no eligible rule beats it.
+- The pick is the cheapest rule that's nearly the best, with ties settled as above. The line of a tenth is worked out in floating point.
+- Each rule's standing is the first that fits.
 
 The proofs say nothing of a run that stops with an error. Arithmetic is checked for overflow as it runs, and each order is checked against its account once more.
 
 Only tested:
 - That a session shows each trader the right prices, sends all of its orders while the market is open, and records the right figures for each tick. Whole sessions are compared with one script of draws, played on a plain model of the exchange.
 - That `compare` and `replay` give each rule the same runs, and that a seed gives the same report each time.
+- That `rank` weighs and prints the figures and the verdict that `compare` finds for a rule, whatever else is listed, and that the quiet day's fair value differs only by the news.
+- The grid, the bad fall, needless, the order of the ranking, and judging the pick again.
 - The spread of the random draws, and what each kind of trader decides.
 - Reading scenarios, the other figures, and the heading, the tables and the chart.
 - The verdicts and their confidence intervals, including that they count a paused close just when the fall isn't over. It's proved only that "calms" takes a fall that was found smaller, with no more held back and no larger error.
