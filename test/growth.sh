@@ -1,6 +1,6 @@
 #!/bin/sh
 # Makes each list and each span of ticks in a scenario long, in a session that's long too. Each case
-# takes about a second, and would take minutes if the time grew with the square of its size.
+# takes a few seconds at most, and would take minutes if the time grew with the square of its size.
 # The number of traders is left out, since README.md says that it does.
 set -e
 
@@ -43,3 +43,26 @@ expect_quick lookback $size 1 [] [] "[$(followers 1 $((size / 2)))]"
 expect_quick populations $size 1 [] [] "$(list_of "$(followers 0 1)")"
 expect_quick rules 1 1 [] "$(list_of "{\"name\": \"@\", $rule}")" []
 expect_quick news $size 1 "$(list_of '{"tick": @, "change_percent": 0}')" [] []
+
+# Takes the case's name, the rules and then rank's options. A rule with a narrow band and a pause of
+# two or three ticks calms this market, so it has to be weighed against the others.
+expect_quick_pick() {
+  cat > case.json <<END
+{
+  "ticks": 5, "runs": 2, "opening_price": 100, "rules": $2,
+  "fair_value": {"volatility_percent": 0, "news": [{"tick": 2, "change_percent": 10}]},
+  "value_buyers": [{
+    "count": 1, "cash": 1000, "shares": 0, "active_percent": 100,
+    "order_shares": 10, "margin_percent": 10, "error_percent": 0
+  }],
+  "seller": {"shares": 10, "start_tick": 1, "shares_per_tick": 10, "reach_percent": 20}
+}
+END
+  name=$1
+  shift 2
+  timeout 60 "$PROGRAM" rank case.json "$@" > report || { echo "failed or too slow: $name"; exit 1; }
+  grep -q '^Pick: ' report
+}
+
+expect_quick_pick candidates "$(list_of '{"name": "@", "band_percent": 5, "pause_ticks": 2}')"
+expect_quick_pick grid [] --bands "$(seq -s , 1 400)" --pauses "$(seq -s , 1 $((size / 400)))"

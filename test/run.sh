@@ -26,6 +26,13 @@ sed 's/"tick": 150/"tick": 70/' "$scenarios/bad-news.json" | "$PROGRAM" compare 
 expect_line early '^none  *[0-9.]*%  16\.54% '
 expect_line early '^tight, long  *postpones'
 
+# All five rules calm the example. These are the picks that README.md shows.
+"$PROGRAM" rank "$scenarios/flash-crash.json" > ranked
+expect_line ranked '^Pick: tight, long (2% / 40)\.$'
+expect_line ranked '^On runs 201 to 400 it holds: calms, fall 4\.99%, '
+"$PROGRAM" rank "$scenarios/flash-crash.json" --bands 1,4 --pauses 10,20 --max-paused 60 > limited
+expect_line limited '^Pick: moving '
+
 # However the runs are shared among the cores, a seed gives one report.
 "$PROGRAM" example | "$PROGRAM" compare - > again
 cmp crash again
