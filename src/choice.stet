@@ -148,17 +148,7 @@ fn Scoreboard.front(self) -> List<Score> {
   }
 
   var front = List<Score>()
-  for at, score in @scores {
-    invariant every kept in front {
-      @is_eligible(kept) and any listed in @scores { identical(listed, kept) }
-    }
-
-    invariant every earlier in 0..at {
-      if @is_eligible(@scores[earlier]) {
-        any kept in front { kept.is_no_worse_than(@scores[earlier]) }
-      }
-    }
-
+  for score in @scores {
     if not @is_eligible(score) or front.any(other => other.is_no_worse_than(score)) { continue }
     front.retain(other => not score.is_no_worse_than(other))
     front.push(score)

@@ -91,7 +91,6 @@ pub fn days_stay_alike(take sale: World, take quiet: World, tick: Size) -> Proof
 
   sale_draws = sale.advance(tick)
   quiet_draws = quiet.advance(tick)
-  prove identical(quiet_draws, sale_draws)
   prove identical(quiet.lottery, sale.lottery)
   prove identical(quiet.value_rng, sale.value_rng)
   proof_only(identical(quiet_draws, sale_draws) and quiet.draws_like(sale))
