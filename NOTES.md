@@ -10,18 +10,22 @@ None.
 4. The market reopens at one price, and no other price would have matched more shares.
 5. Apart from a reopening, nothing trades outside the band. The market pauses instead, and for no other reason.
 6. Nobody trades at a worse price than they named, or spends cash or shares that they don't have.
-7. The comparison is fair: a seed gives every rule the same fair value and the same traders with the same luck, every time.
+7. The comparison is fair: a seed gives every rule the same fair value and the same traders with the same luck, every time. A tick's turns depend on the rule only by whether that tick begins paused, and never by an earlier pause.
 8. A paused close counts against a rule exactly when that run's fall isn't over.
 9. Every rule, and no rule, is measured from the same tick, and no tick from the first bad news on is left out.
 10. `rank` has a pick exactly when some rule is eligible. The pick is eligible itself, and no eligible rule beats it.
 11. A rule's fall, price error, ticks paused and verdict in `rank` are what `compare` finds for it, whatever else is listed.
-12. The quiet day has the same traders, turns, luck and random steps of the fair value as the day of the sale.
+12. The quiet day has the same traders and random steps of the fair value as the day of the sale. It goes by its own pauses, and has the same turns and luck in every tick that begins paused on both days, or on neither.
+13. A trader has at most one turn in a tick. In a tick that begins paused, a trader whose `paused_active_percent` is 0 gets none, and one at 100 gets exactly one, as the seller does.
+14. `paused_active_percent` changes nothing in a run with no pause, or if it's left out or equal to `active_percent`.
 
 ## Other rules
 - Traders see no indicative auction price in a pause, only the last trade's price.
 - Markets of up to a few thousand traders have to be practical. Larger ones may be slow.
 - The trade that would leave the band doesn't happen, and what's left of its order waits for the auction. A trade exactly on the band's edge is allowed.
 - A pause of n ticks that begins in tick t ends with an auction at the start of tick t + n. Orders can be placed and withdrawn meanwhile. There's no auction at the close, even if the market is paused.
+- A pause only adds turns for a trader whose chance it raises, and only takes turns from one whose chance it lowers. The turns that would have come anyway keep their luck and their order, and the added ones fall at random among them.
+- `paused_active_percent` can't be `null`, just as `active_percent` can't.
 - The auction isn't limited by the band. Of the prices that match the most shares, it takes one that leaves no better-priced order unfilled, and of those the nearest to the last price.
 - A reopening centers the band on the auction's price, or on the last price if nothing traded, and starts a moving average afresh. That average is rounded down.
 - In continuous trading, a trade takes the price of the order that was waiting.
