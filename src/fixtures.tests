@@ -46,6 +46,13 @@ pub const busy = `
   }
   `
 
+// The same, where a pause sends most market makers away and brings the value buyers running.
+pub fn announced() -> Text {
+  busy
+    .replace(`"active_percent": 60`, `"active_percent": 60, "paused_active_percent": 15`)
+    .replace(`"active_percent": 30`, `"active_percent": 30, "paused_active_percent": 80`)
+}
+
 // A short flash crash, which many rules calm, at different costs.
 pub const crash = `
   {

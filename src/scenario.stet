@@ -38,7 +38,15 @@ pub data News { tick: Size, change_percent: Jump }
 pub data Population<T> { group: format.Flat<Group>, behavior: format.Flat<T> }
 
 // `cash` and `shares` are each trader's own. `active_percent` is its chance of a turn in a tick.
-pub data Group { count: Size, cash: Size, shares: Size, active_percent: Chance }
+pub data Group {
+  count: Size,
+  cash: Size,
+  shares: Size,
+  active_percent: Chance,
+  paused_active_percent: Chance? = none,  // The chance in a tick that begins paused, if it differs.
+}
+
+Group is Json { null_is_none = false }
 
 pub data NamedRule { name: Name, rule: format.Flat<Rule> }
 

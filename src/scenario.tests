@@ -37,6 +37,27 @@ test "a chance is from 0% to 100%, with two decimal places" {
     .starts_with(`"market_makers[0].active_percent": `)
 }
 
+test "the chance in a pause takes the same values, in any population" {
+  (population, usual) = each(
+    ("market_makers", `"active_percent": 50,`),
+    ("trend_followers", `"active_percent": 10,`),
+    ("value_buyers", `"active_percent": 2,`),
+  )
+  for good in ["0", "0.01", "100", `"5"`] {
+    expect refusal(usual, usual + `"paused_active_percent": ` + good + ",") == "accepted"
+  }
+
+  for bad in ["-0.01", "0.001", "100.01", "null", "true", `"often"`] {
+    expect refusal(usual, usual + `"paused_active_percent": ` + bad + ",")
+      .starts_with("\"{population}[0].paused_active_percent\": ")
+  }
+}
+
+test "the seller has no chance in a pause to set" {
+  expect refusal(`"catches_up": true`, `"paused_active_percent": 50`)
+    == `"seller": line 28: the name at column 5 isn't allowed here`
+}
+
 test "the volatility has four decimal places, and is below 100%" {
   expect refusal("0.03", each("0", "0.0001", "99.9999")) == "accepted"
   expect refusal("0.03", each("-0.0001", "0.00001", "100"))

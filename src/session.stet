@@ -5,7 +5,7 @@ import ./exchange { Exchange }
 import ./orders { Price, Ticket }
 import ./scenario { Scenario }
 import ./traders { Decision, MarketMaker, TrendFollower, Turn, ValueBuyer }
-import ./world { Draw, World, seller_id }
+import ./world { Draw, Turns, World, seller_id }
 
 // The market as a tick ended.
 pub data Sample {
@@ -79,17 +79,24 @@ fn Session.play_tick(edit self, tick: Size) {
   claim @market.book.total_cash() == old @market.book.total_cash()
   claim @market.book.total_shares() == old @market.book.total_shares()
 
-  // Open or paused, the turns are just those that the world drew, in its order.
+  // A tick begins paused if it's inside a pause, and so not the one in which that begins or ends.
+  claim before Turns.in_order(turns, begins_paused) {
+    last World.advance returned drawn
+      and identical(turns, drawn)
+      and if tick > 0 { begins_paused == (old @market.ticks_to_reopening > 1) }
+  }
+
+  // The turns are just those that the world drew for such a tick, in its order.
   claim before Session.take_turn(_, draw, now) {
     taken = Session.take_turn.calls.size
-    last World.advance returned draws
+    last Turns.in_order returned draws
       and taken < draws.size
       and identical(draw, draws[taken])
       and now == tick
   }
 
   claim if succeeds {
-    last World.advance returned draws and Session.take_turn.calls.size == draws.size
+    last Turns.in_order returned draws and Session.take_turn.calls.size == draws.size
   }
 
   // Whatever the traders do in a tick that's inside a pause, no account changes.
@@ -98,7 +105,8 @@ fn Session.play_tick(edit self, tick: Size) {
   @low = @market.last_price
   @past_prices.push(@market.last_price)
   if tick > 0 { @note(@market.next_tick()) }  // A new exchange is already in tick 0.
-  for draw in @world.advance(tick) { @take_turn(draw, tick) }
+  draws = @world.advance(tick).in_order(begins_paused: @market.is_paused())
+  for draw in draws { @take_turn(draw, tick) }
 }
 
 fn Session.take_turn(edit self, draw: Draw, tick: Size) {

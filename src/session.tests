@@ -53,3 +53,19 @@ test "the quiet day is the day of the sale until that begins, and has nothing to
   expect quiet[..busy.seller.start_tick] == sale[..busy.seller.start_tick] and quiet != sale
   expect quiet.all(sample => sample.unsold == 0)
 }
+
+test "the chances in a pause change nothing with no pause, or with pauses of one tick" (run: u8) {
+  busy = scenario.parse(fixtures.busy)
+  rule = busy.rule_named(each("none", "instant"))
+  expect play(scenario.parse(fixtures.announced()), rule, run) == play(busy, rule, run)
+}
+
+test "under a longer pause, they change nothing until its second tick" {
+  busy = scenario.parse(fixtures.busy)
+  rule = busy.rule_named("long")
+  run = each(1..=3)
+  plain = play(busy, rule, run)
+  announced = play(scenario.parse(fixtures.announced()), rule, run)
+  second = plain.find_where(sample => sample.state == :paused) else panic("it never paused")
+  expect announced[..second] == plain[..second] and announced != plain
+}

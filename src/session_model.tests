@@ -10,14 +10,18 @@ import ./session { Sample }
 import ./traders { Decision, Turn }
 import ./world { Draw, Trader, World }
 
-data Tick { fair_value: F64, draws: List<Draw> }
+data Tick { fair_value: F64, if_open: List<Draw>, if_paused: List<Draw> }
 data Script { cast: List<Trader>, ticks: List<Tick> }
 
 fn script_of(scenario: Scenario, run: Int) -> Script {
   var world = World(Scenario { ..scenario, rules: [] }, run), ticks = List<Tick>()
   for tick in 0..scenario.ticks {
-    draws = world.advance(tick)
-    ticks.push(Tick { fair_value: world.fair_value, draws })
+    turns = world.advance(tick)
+    ticks.push(Tick {
+      fair_value: world.fair_value,
+      if_open: turns.in_order(begins_paused: false),
+      if_paused: turns.in_order(begins_paused: true),
+    })
   }
 
   Script { cast: world.traders, ticks }
@@ -69,7 +73,10 @@ fn Script.play(self, scenario: Scenario, rule: Rule?) -> List<Sample> {
     past_prices.push(first_price)
     var fills = List<Fill>()
     while market.now < tick { fills += market.next_tick() }
-    for draw in scripted.draws {
+
+    // A tick begins paused if the market is still paused after any reopening at its start.
+    draws = if market.reopens_at is none { scripted.if_open } else { scripted.if_paused }
+    for draw in draws {
       fills += replace_orders(edit market, draw.trader, @decision(tick, draw, market, past_prices))
     }
 
@@ -93,7 +100,7 @@ fn Script.play(self, scenario: Scenario, rule: Rule?) -> List<Sample> {
 }
 
 test "every rule plays the same script, during its pauses and after them" (seed: Int, run: u8) {
-  busy = Scenario { ..scenario.parse(fixtures.busy), seed }
+  busy = Scenario { ..scenario.parse(each(fixtures.busy, fixtures.announced())), seed }
   script = script_of(busy, run)
   expect session.play(busy, none, run) == script.play(busy, none)
   for named in busy.rules {
@@ -104,7 +111,7 @@ test "every rule plays the same script, during its pauses and after them" (seed:
 
 // Without this, the test above could pass by never meeting a pause.
 test "under each of those rules, the market pauses, reopens and pauses again" {
-  busy = scenario.parse(fixtures.busy)
+  busy = scenario.parse(each(fixtures.busy, fixtures.announced()))
   samples = session.play(busy, busy.rule_named(each("instant", "long", "moving")), each(1..=3))
   expect samples.count(sample => sample.state == :pausing) >= 2
 }

@@ -12,7 +12,10 @@ pub type Strategy =
   | value_buyer(ValueBuyer)
   | seller(Seller)
 
-pub data Trader { strategy: Strategy, opening_account: Account, turn_chance: F64 }
+pub data Trader { strategy: Strategy, opening_account: Account, turn_chance: TurnChance }
+
+// The chance of a turn in a tick that begins open, and in one that begins paused.
+pub data TurnChance { open: F64, paused: F64 }
 
 pub const seller_id = 0
 
@@ -28,9 +31,20 @@ pub type World {
 }
 
 // All that the turns and their luck depend on: each trader's chance, and the random numbers.
-type Lottery { chances: List<F64>, rng: random.Rng }
+// What only a pause needs comes from `pause_rng`, so that it can't change the turns of an open
+// tick.
+type Lottery { chances: List<TurnChance>, rng: random.Rng, pause_rng: random.Rng }
 
 pub data Draw { trader: TraderId, luck: F64 }
+
+// One tick's turns, drawn for both ways that it might begin. So a pause leaves no trace on the
+// draws of later ticks.
+pub type Turns {
+  open: List<Draw>,
+  leaving: Set<TraderId>,   // These have a turn only if the tick begins open.
+  joining: List<TraderId>,  // These have one only if it begins paused.
+  joining_seed: u64,        // This decides their luck and their places.
+}
 
 // The fair value has gone where no price could follow it.
 pub data FairValueOutOfRange { tick: Size }
@@ -39,7 +53,7 @@ pub fn World.new(scenario: Scenario, run: Int) -> World {
   seller = Trader {
     strategy: :seller(scenario.seller),
     opening_account: Account { cash: 0, shares: scenario.seller.shares },
-    turn_chance: 1.0,
+    turn_chance: TurnChance { open: 1.0, paused: 1.0 },
   }
 
   var others = List<Trader>()
@@ -56,7 +70,11 @@ pub fn World.new(scenario: Scenario, run: Int) -> World {
     volatility_percent: scenario.fair_value.volatility_percent,
     news_by_tick: scenario.fair_value.news.group_by(news => news.tick),
     value_rng: random.new(seeds.next()),
-    lottery: Lottery { chances, rng: random.new(seeds.next()) },
+    lottery: Lottery {
+      chances,
+      rng: random.new(seeds.next()),
+      pause_rng: random.new(seeds.next()),
+    },
   }
 }
 
@@ -84,16 +102,16 @@ pub proof fn quiet_day_begins_alike(scenario: Scenario, run: Int) {
   }
 }
 
-// From then on, whatever the news, each tick gives both days the same turns and leaves them alike.
+// From then on, whatever the news, each tick draws both days the same turns and leaves them alike.
 pub fn days_stay_alike(take sale: World, take quiet: World, tick: Size) -> ProofOnly<Bool> {
   proved require quiet.draws_like(sale)
   claim if succeeds { result }
 
-  sale_draws = sale.advance(tick)
-  quiet_draws = quiet.advance(tick)
+  sale_turns = sale.advance(tick)
+  quiet_turns = quiet.advance(tick)
   prove identical(quiet.lottery, sale.lottery)
   prove identical(quiet.value_rng, sale.value_rng)
-  proof_only(identical(quiet_draws, sale_draws) and quiet.draws_like(sale))
+  proof_only(identical(quiet_turns, sale_turns) and quiet.draws_like(sale))
 }
 
 fn enroll<T>(
@@ -106,28 +124,55 @@ fn enroll<T>(
     trader = Trader {
       strategy: strategy_of(population.behavior.value),
       opening_account: Account { cash: group.cash, shares: group.shares },
-      turn_chance: fraction(group.active_percent),
+      turn_chance: TurnChance {
+        open: fraction(group.active_percent),
+        paused: fraction(group.paused_active_percent else group.active_percent),
+      },
     }
 
     everyone.grow_by(group.count, trader)
   }
 }
 
-// Moves the fair value, and returns this tick's turns in the order in which they're taken.
-pub fn World.advance(edit self, tick: Size) -> List<Draw> {
+// Moves the fair value, and draws this tick's turns.
+pub fn World.advance(edit self, tick: Size) -> Turns {
   @move_fair_value(tick)
   @lottery.draw()
 }
 
-fn Lottery.draw(edit self) -> List<Draw> {
-  var draws = List<Draw>()
+// Each trader's one roll is held against both of its chances.
+fn Lottery.draw(edit self) -> Turns {
+  var open = List<Draw>(), leaving = Set<TraderId>(), joining = List<TraderId>()
   for id, chance in @chances {
-    if @rng.chance(chance) {
-      draws.push(Draw { trader: id, luck: 2.0 * @rng.float() - 1.0 })
+    roll = @rng.float()
+    if roll < chance.open {
+      open.push(Draw(id, edit @rng))
+      if roll >= chance.paused { leaving.add(id) }
+    } else if roll < chance.paused {
+      joining.push(id)
     }
   }
 
-  @rng.shuffle(edit draws)
+  @rng.shuffle(edit open)
+  Turns { open, leaving, joining, joining_seed: @pause_rng.next() }
+}
+
+fn Draw.new(trader: TraderId, edit rng: random.Rng) -> Draw {
+  Draw { trader, luck: 2.0 * rng.float() - 1.0 }
+}
+
+// The turns in the order in which they're taken. Those that come either way keep their luck and
+// their order. Each that's added goes in at a random place, so every order is still as likely.
+pub fn Turns.in_order(self, begins_paused: Bool) -> List<Draw> {
+  if not begins_paused { return @open }
+
+  var draws = @open.filter(draw => not @leaving.has(draw.trader))
+  var rng = random.new(@joining_seed)
+  for id in @joining {
+    place = rng.below(draws.size + 1)
+    draws.insert(place, Draw(id, edit rng))
+  }
+
   draws
 }
 

@@ -43,7 +43,7 @@ test "a fair value outside the range of prices is a failure" {
 test "the seller has every turn, and others their share" {
   var world = World(example(), 1), turns = List.filled(173, 0)
   for tick in 0..1000 {
-    for draw in world.advance(tick) { turns[draw.trader] += 1 }
+    for draw in world.advance(tick).in_order(begins_paused: false) { turns[draw.trader] += 1 }
   }
 
   expect turns[seller_id] == 1000
@@ -66,13 +66,17 @@ test "every population is enrolled, with its own account and its chance of a tur
 
 fn expect_population(members: [Trader], count: Int, account: Account, chance: F64) {
   expect members.size == count
-  expect members.all(trader => trader.opening_account == account and trader.turn_chance == chance)
+  expect members.all(trader => trader.opening_account == account)
+  expect members.all(trader => trader.turn_chance == TurnChance { open: chance, paused: chance })
 }
 
 // The draws of each of the example's first thousand ticks.
 fn thousand_ticks(run: Int = 1) -> List<List<Draw>> {
   var world = World(example(), run), ticks = List<List<Draw>>()
-  for tick in 0..1000 { ticks.push(world.advance(tick)) }
+  for tick in 0..1000 {
+    ticks.push(world.advance(tick).in_order(begins_paused: false))
+  }
+
   ticks
 }
 
@@ -109,7 +113,7 @@ test "the fair value's steps have no drift, and the volatility as their standard
 }
 
 test "the quiet day has the same traders, turns, luck and random steps" (seed: Int, run: u16) {
-  busy = Scenario { ..scenario.parse(fixtures.busy), seed }
+  busy = Scenario { ..scenario.parse(each(fixtures.busy, fixtures.announced())), seed }
   var sale = World(busy, run), quiet = World(busy.quiet_day(), run)
   expect quiet.traders[1..] == sale.traders[1..]
   expect quiet.traders[seller_id].opening_account == Account { cash: 0, shares: 0 }
@@ -123,5 +127,79 @@ test "the quiet day has the same traders, turns, luck and random steps" (seed: I
     } else {
       expect (sale.fair_value / quiet.fair_value - 0.92).abs() < 1e-12
     }
+  }
+}
+
+// The busy market, with these chances for its five value buyers, who are traders 8 to 12.
+fn with_buyers_at(open: Str, paused: Str) -> Scenario {
+  chances = "\"active_percent\": {open}, \"paused_active_percent\": {paused}"
+  scenario.parse(fixtures.busy.replace(`"active_percent": 30`, chances))
+}
+
+fn is_buyer(draw: Draw) -> Bool { draw.trader >= 8 }
+
+// The draws of a run's first ticks, if they all begin the same way.
+fn draws_of(chosen: Scenario, ticks: Size, begins_paused: Bool) -> List<List<Draw>> {
+  var world = World(chosen, 1), all = List<List<Draw>>()
+  for tick in 0..ticks { all.push(world.advance(tick).in_order(begins_paused)) }
+  all
+}
+
+test "in a pause, a trader at 0 gets no turn, and one at 100 gets exactly one" (seed: Int) {
+  (paused, expected) = each(("0", 0), ("100", 1))
+  chosen = Scenario { ..with_buyers_at(each("0", "0.01", "30", "99.99", "100"), paused), seed }
+  for draws in draws_of(chosen, 20, begins_paused: true) {
+    expect Set.of(draws.map(draw => draw.trader)).size == draws.size
+    expect draws.count(is_buyer) == 5 * expected
+    expect draws.any(draw => draw.trader == seller_id)
+  }
+}
+
+test "in a pause, each trader gets its share of turns, whether that's more or fewer" {
+  (paused, expected) = each(("5", 200), ("30", 1200), ("75", 3000))
+  draws = draws_of(with_buyers_at("30", paused), 4000, begins_paused: true).flat_map(all => all)
+  for buyer in 8..=12 {
+    expect (draws.count(draw => draw.trader == buyer) - expected).abs() < 80
+  }
+}
+
+test "the field changes no open tick, and a pause changes nothing without it" (seed: Int) {
+  plain = Scenario { ..scenario.parse(fixtures.busy), seed }
+  announced = Scenario { ..scenario.parse(fixtures.announced()), seed }
+  usual = draws_of(plain, 20, begins_paused: false)
+  expect draws_of(announced, 20, begins_paused: false) == usual
+  expect draws_of(plain, 20, begins_paused: true) == usual
+  expect draws_of(Scenario { ..with_buyers_at("30", "30"), seed }, 20, begins_paused: true) == usual
+}
+
+test "the turns that come open or paused keep their luck and their order" (seed: Int) {
+  var world = World(Scenario { ..scenario.parse(fixtures.announced()), seed }, 1)
+  for tick in 0..20 {
+    turns = world.advance(tick)
+    open = turns.in_order(begins_paused: false)
+    paused = turns.in_order(begins_paused: true)
+
+    // Only market makers, who are traders 1 to 3, lose turns, and only value buyers gain them.
+    expect open.filter(draw => paused.has(draw) or not (1 <= draw.trader <= 3))
+      == paused.filter(draw => open.has(draw) or not is_buyer(draw))
+  }
+}
+
+test "the turns that a pause adds come in any order among the rest, with any luck" {
+  // The seller and one market maker always have a turn, and two value buyers join them.
+  four = fixtures.busy
+    .replace(`"count": 3,`, `"count": 1,`)
+    .replace(`"count": 4,`, `"count": 0,`)
+    .replace(`"count": 5,`, `"count": 2,`)
+    .replace(`"active_percent": 60`, `"active_percent": 100`)
+    .replace(`"active_percent": 30`, `"active_percent": 0, "paused_active_percent": 100`)
+  ticks = draws_of(scenario.parse(four), 12_000, begins_paused: true)
+  orders = ticks.group_by(draws => draws.map(draw => draw.trader))
+  expect orders.size == 24 and orders.all((_, alike) => 420 < alike.size < 580)
+
+  lucks = ticks.flat_map(draws => draws.filter(draw => draw.trader >= 2).map(draw => draw.luck))
+  expect lucks.all(luck => -1.0 <= luck <= 1.0)
+  for low in [-1.0, -0.5, 0.0, 0.5] {
+    expect 0.24 < F64(lucks.count(luck => low <= luck < low + 0.5)) / F64(lucks.size) < 0.26
   }
 }
