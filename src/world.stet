@@ -30,9 +30,8 @@ pub type World {
   lottery: Lottery,
 }
 
-// All that the turns and their luck depend on: each trader's chance, and the random numbers.
-// What only a pause needs comes from `pause_rng`, so that it can't change the turns of an open
-// tick.
+// All that the turns and their luck depend on: each trader's chances, and the random numbers.
+// What only a pause needs comes from `pause_rng`, so that it can't disturb an open tick's turns.
 type Lottery { chances: List<TurnChance>, rng: random.Rng, pause_rng: random.Rng }
 
 pub data Draw { trader: TraderId, luck: F64 }
@@ -41,7 +40,7 @@ pub data Draw { trader: TraderId, luck: F64 }
 // draws of later ticks.
 pub type Turns {
   open: List<Draw>,
-  leaving: Set<TraderId>,   // These have a turn only if the tick begins open.
+  leaving: List<TraderId>,  // These have a turn only if the tick begins open.
   joining: List<TraderId>,  // These have one only if it begins paused.
   joining_seed: u64,        // This decides their luck and their places.
 }
@@ -142,15 +141,14 @@ pub fn World.advance(edit self, tick: Size) -> Turns {
 
 // Each trader's one roll is held against both of its chances.
 fn Lottery.draw(edit self) -> Turns {
-  var open = List<Draw>(), leaving = Set<TraderId>(), joining = List<TraderId>()
+  var open = List<Draw>(), leaving = List<TraderId>(), joining = List<TraderId>()
+  open.reserve(@chances.size)
   for id, chance in @chances {
     roll = @rng.float()
-    if roll < chance.open {
-      open.push(Draw(id, edit @rng))
-      if roll >= chance.paused { leaving.add(id) }
-    } else if roll < chance.paused {
-      joining.push(id)
-    }
+    if roll >= chance.open and roll >= chance.paused { continue }
+
+    if roll < chance.open { open.push(Draw(id, edit @rng)) } else { joining.push(id) }
+    if roll >= chance.paused { leaving.push(id) }
   }
 
   @rng.shuffle(edit open)
@@ -163,10 +161,12 @@ fn Draw.new(trader: TraderId, edit rng: random.Rng) -> Draw {
 
 // The turns in the order in which they're taken. Those that come either way keep their luck and
 // their order. Each that's added goes in at a random place, so every order is still as likely.
-pub fn Turns.in_order(self, begins_paused: Bool) -> List<Draw> {
-  if not begins_paused { return @open }
+pub fn Turns.in_order(take self, begins_paused: Bool) -> List<Draw> {
+  var draws = take @open
+  if not begins_paused { return draws }
 
-  var draws = @open.filter(draw => not @leaving.has(draw.trader))
+  leaving = Set.of(@leaving)
+  draws.retain(draw => not leaving.has(draw.trader))
   var rng = random.new(@joining_seed)
   for id in @joining {
     place = rng.below(draws.size + 1)
