@@ -41,6 +41,15 @@ The other three fields are lists of populations, empty by default. A population 
 | `trend_followers` | Buys after a rise, or sells after a fall, of more than about `threshold_percent` over `lookback_ticks`. Its limit is `reach_percent` past the last price. |
 | `value_buyers` | Estimates the fair value to within `error_percent`. It bids `margin_percent` below that, and offers its shares as far above. No other trader has any sight of the fair value. |
 
+A pause is announced, so it can change how often traders act. A population's `paused_active_percent` is each trader's chance of a turn in a tick that begins paused. It takes the same values as `active_percent`, from 0 to 100, may be higher or lower, and defaults to it. These buyers rarely look at the market, but come running in a pause:
+
+    "active_percent": 2, "paused_active_percent": 10
+
+- A tick begins paused if the market is still paused after any reopening at its start. `replay` shows those ticks as `paused`. The tick in which a pause begins goes by `active_percent`, and so does the tick of the reopening, so under a pause of one tick the field does nothing.
+- A trader that gets no turn leaves its waiting orders where they are, and the auction can fill them. So a market maker at 0 doesn't withdraw its quotes.
+- The seller acts in every tick, and has no such field.
+- The comparison stays fair. Two rules have the same turns and luck in every tick that begins paused under both, or under neither.
+
 The example takes a second or two. Time grows in step with ticks, runs and rules, and with the square of the traders: one of its sessions takes about 0.3 s with 1,700 traders, and 40 s with 17,000.
 
 ## The report
@@ -100,7 +109,7 @@ The table goes from the smallest fall, with ties as listed. Fall, price error, t
 | Column | Meaning |
 |-|-|
 | bad fall | The least fall that 95% or more of the runs don't exceed. With fewer than twenty runs, that's the worst. |
-| needless | The average ticks paused on a quiet day, which is the same scenario and runs with no news, and a seller who has no shares. |
+| needless | The average ticks paused on a quiet day, which is the same scenario and runs with no news, and a seller who has no shares. Its traders go by that day's own pauses. |
 
 A rule is *eligible* if it calms, and its ticks paused and needless aren't above `--max-paused` and `--max-needless`. Those are whole numbers from 0, and there's no limit by default. Its standing is the first of these that fits.
 

@@ -29,3 +29,17 @@ test "a pick fails if only its needless passes the limit in the next runs, and s
   expect ranking.entries[0].standing == :pick
   expect ranking.pick is some(pick) and pick.retrial.verdict == :calms and not pick.holds
 }
+
+test "the quiet day goes by its own pauses" {
+  announced = scenario.parse(fixtures.announced())
+  quiet = announced.quiet_day()
+  trials = rank(announced, Limits {}).entries.map(entry => entry.trial)
+  for trial in trials {
+    sessions = [1, 2, 3].map(run => session.play(quiet, trial.quiet.rule, run))
+    expect trial.quiet.runs == sessions.map(samples => measures.measure(quiet, samples))
+  }
+
+  // Its pauses are long enough for the chances in them to matter.
+  plain = comparison.compare(scenario.parse(fixtures.busy).quiet_day())
+  expect trials.any(trial => not plain.ruled.has(trial.quiet))
+}
