@@ -137,12 +137,13 @@ Proved of the exchange, for any orders and any rule:
 - Nobody trades at a worse price than their limit, and no account goes below zero.
 
 Proved of a session:
-- Its fair value and its turns come from the scenario and the run's number, whatever the rule and whatever the market does. Every turn that's drawn is taken, in order and with its luck, in a pause too.
+- Its fair value comes from the scenario and the run's number, whatever the rule and whatever the market does. So do each tick's turns, which are drawn both for a tick that begins open and for one that begins paused. The turns for the way that it does begin are all taken, in order and with their luck.
+- A trader has at most one turn in a tick. If its chance for such a tick is 0%, it has none, and at 100% it has exactly one. If no trader's two chances differ, a pause changes no turn. That each trader gets its population's chances is only tested.
 - The exchange's clock keeps step with the session's ticks.
 - Given the same prices, account and luck, a trader decides the same under any rule, paused or not.
 - Orders are placed and withdrawn only in turns. A turn withdraws all of that trader's waiting orders, and nobody else's. In a pause, the book then gets just the orders that the trader decided on.
 - No trader sends an order that its account can't back.
-- The quiet day has the same traders besides the seller. In every tick it has the same turns and luck as the day of the sale, and the fair value's step comes from the same random numbers and volatility.
+- The quiet day has the same traders besides the seller. In every tick that begins the same way on both days, open or paused, it has the same turns and luck as the day of the sale. In every tick, the fair value's step comes from the same random numbers and volatility.
 
 Proved of a run's figures, given the record of its ticks:
 - The fall is measured from the sale or the earliest bad news, whichever comes first, whatever the rule. It goes from the starting price to the lowest of any tick from then on.
@@ -160,6 +161,7 @@ Only tested:
 - That `compare` and `replay` give each rule the same runs, and that a seed gives the same report each time.
 - That `rank` weighs and prints the figures and the verdict that `compare` finds for a rule, whatever else is listed, and that the quiet day's fair value differs only by the news.
 - The grid, the bad fall, needless, the order of the ranking, and judging the pick again.
-- The spread of the random draws, and what each kind of trader decides.
+- That `paused_active_percent` changes nothing in a run with no pause, and that a turn that comes either way keeps its luck and its order.
+- The spread of the random draws, in a pause too, and what each kind of trader decides.
 - Reading scenarios, the other figures, and the heading, the tables and the chart.
 - The verdicts and their confidence intervals, including that they count a paused close just when the fall isn't over. It's proved only that "calms" takes a fall that was found smaller, with no more held back and no larger error.

@@ -83,7 +83,7 @@ fn Session.play_tick(edit self, tick: Size) {
   claim before Turns.in_order(turns, begins_paused) {
     last World.advance returned drawn
       and identical(turns, drawn)
-      and if tick > 0 { begins_paused == (old @market.ticks_to_reopening > 1) }
+      and begins_paused == (old @market.ticks_to_reopening > if tick == 0 { 0 } else { 1 })
   }
 
   // The turns are just those that the world drew for such a tick, in its order.
