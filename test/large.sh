@@ -7,6 +7,12 @@ set -e
 "$PROGRAM" compare crowded.json --runs 2 > report
 grep -q '^Against the same runs' report
 
+# Ten times the sale makes it pause, and then every one of them acts in every tick.
+sed -e 's/"active_percent"/"paused_active_percent": 100, &/' \
+  -e 's/"shares": 20000/&0/' -e 's/"shares_per_tick": 400/&0/' crowded.json > announced.json
+timeout 60 "$PROGRAM" replay announced.json --rule 'tight, long' > announced.csv
+grep -q ',paused,' announced.csv
+
 "$PROGRAM" example | sed 's/"ticks": 600/"ticks": 200000/' > long.json
 "$PROGRAM" replay long.json --rule moving > long.csv
 [ "$(wc -l < long.csv)" -eq 200001 ]
