@@ -126,7 +126,11 @@ pub fn Exchange.submit(edit self, order: Order) -> List<Trade> {
 
     // The trades so far account for all that has changed since the order entered.
     invariant @last_price == (trades.last()?.price else old @last_price)
+
+    // That goes for the accounts.
     invariant @book.has_settled(old @book.accounts, trades)
+
+    // It goes for every order's shares too.
     invariant every ticket: Ticket {
       @book.shares_of(ticket)
         == old @book.shares_after_placing(order, ticket)
