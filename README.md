@@ -133,21 +133,22 @@ Proved of the exchange, for any orders and any rule:
 - No trade passes over an order with a better price, or with the same price and an earlier arrival. An open market never leaves a buyer and a seller waiting if they could trade, and its trades take the waiting order's price.
 - A reopening trades at one price, and no price would have matched more shares. Of the prices that leave no better-priced order unfilled, it's the nearest to the last.
 - Apart from a reopening, nothing trades outside the band, and the market pauses only when the next trade would.
-- The band is centered on the price of the opening or the last reopening. A moving band then follows the average of the prices at which the latest ticks ended.
+- The band is centered on the price of the opening or the last reopening. A moving band then follows the average of the prices at which the latest ticks since then ended, rounded down.
 - Nobody trades at a worse price than their limit, and no account goes below zero.
 
 Proved of a session:
-- Its fair value comes from the scenario and the run's number, whatever the rule and whatever the market does. So do each tick's turns, which are drawn both for a tick that begins open and for one that begins paused. The turns for the way that it does begin are all taken, in order and with their luck.
-- A trader has at most one turn in a tick. If its chance for such a tick is 0%, it has none, and at 100% it has exactly one. If no trader's two chances differ, a pause changes no turn. That each trader gets its population's chances is only tested.
+- The fair value depends only on the scenario and the run's number, and not on the rule or the market.
+- So do a tick's turns, their order and their luck, except that it matters whether that tick begins paused. Every turn that's drawn for the tick is taken.
+- A trader has at most one turn in a tick. It has none if its chance in that tick is 0%, and exactly one at 100%. If every trader's chance is the same in a pause as outside one, a pause changes no turn.
 - The exchange's clock keeps step with the session's ticks.
-- Given the same prices, account and luck, a trader decides the same under any rule, paused or not.
+- Given the same tick, prices, fair value, account and luck, a trader decides the same under any rule, paused or not.
 - Orders are placed and withdrawn only in turns. A turn withdraws all of that trader's waiting orders, and nobody else's. In a pause, the book then gets just the orders that the trader decided on.
 - No trader sends an order that its account can't back.
-- The quiet day has the same traders besides the seller. In every tick that begins the same way on both days, open or paused, it has the same turns and luck as the day of the sale. In every tick, the fair value's step comes from the same random numbers and volatility.
+- A run's quiet day has the same traders as its day of the sale, besides the seller. A tick that begins open on both days, or paused on both, has the same turns and luck. The fair value's steps come from the same random numbers and volatility.
 
 Proved of a run's figures, given the record of its ticks:
 - The fall is measured from the sale or the earliest bad news, whichever comes first, whatever the rule. It goes from the starting price to the lowest of any tick from then on.
-- The fall is found to be over exactly when the two conditions above hold.
+- The fall is found to be over exactly when the two conditions under [The report](#the-report) hold. Those look only at the run's lowest price. So after an earlier, deeper dip, the fall can count as over while a pause is still holding back the sale.
 
 Proved of a ranking, given each rule's figures and whether it calms:
 - There's a pick exactly when some rule is eligible. It's eligible itself, and no eligible rule beats it.
@@ -157,11 +158,13 @@ Proved of a ranking, given each rule's figures and whether it calms:
 The proofs say nothing of a run that stops with an error. Arithmetic is checked for overflow as it runs, and each order is checked against its account once more.
 
 Only tested:
+- That a session is set up as the scenario says: each trader's cash, shares, settings and chances, the seller's turn in every tick, and the news.
 - That a session shows each trader the right prices, sends all of its orders while the market is open, and records the right figures for each tick. Whole sessions are compared with one script of draws, played on a plain model of the exchange.
-- That `compare` and `replay` give each rule the same runs, and that a seed gives the same report each time.
-- That `rank` weighs and prints the figures and the verdict that `compare` finds for a rule, whatever else is listed, and that the quiet day's fair value differs only by the news.
+- That `compare`, `rank` and `replay` give each rule the same runs, on the quiet day too, and that a seed gives the same report each time.
+- That `rank` weighs and prints the figures and the verdict that `compare` finds for a rule, whatever else is listed.
+- That the quiet day has no news and nothing to sell, and that its fair value differs only by the news.
 - The grid, the bad fall, needless, the order of the ranking, and judging the pick again.
 - That `paused_active_percent` changes nothing in a run with no pause, and that a turn that comes either way keeps its luck and its order.
 - The spread of the random draws, in a pause too, and what each kind of trader decides.
-- Reading scenarios, the other figures, and the heading, the tables and the chart.
-- The verdicts and their confidence intervals, including that they count a paused close just when the fall isn't over. It's proved only that "calms" takes a fall that was found smaller, with no more held back and no larger error.
+- Reading scenarios and options, the other figures, and the heading, the tables and the chart.
+- The verdicts and their confidence intervals, including that they count a paused close just when the fall isn't over. Only their last step is proved: "calms" needs a finding that the fall is smaller, and no finding that more is held back or that the error is larger. A change that's small or uncertain isn't a finding, so a rule that calms can still have a larger error, or leave more unsold.
