@@ -19,3 +19,28 @@ Each of these follows README.md or NOTES.md. Each input is the example with the 
 3. **Low prices change the result, with no warning in the report or README.md.** The fall under no rule is 24.47% at an `opening_price` of 10000, 45.49% at 100, and 0.60% at 40, where no rule calms. Only NOTES.md mentions the rounding. Someone who writes a price in dollars would meet this. Should a price that's too coarse for the scenario's percentages be refused or flagged?
 4. **A trivial early item of bad news hides the crash.** With news of +40% at tick 10, the fall under no rule is 20.76%, and all five rules calm. Add -0.01% at tick 0, and it's 0.29%, and none does. The owner has already decided this one, and README.md warns of it.
 5. **A few thousand traders are slow if they all act in a pause.** Multiply the counts, the sale and its rate by 20, for 3,440 traders, and set every `paused_active_percent` to 100. `rank --runs 4` took 25 s on four cores, so the example's 200 runs would take about 20 minutes, with nothing printed meanwhile. Is that practical enough?
+
+## 2027-01-08, at 9455127
+A second look, at what the review above left out. No bug found. Four more gaps are listed below for the owner.
+
+### What was tried
+- The review above took `replay`'s rows on trust. This one played the sessions again on a separate model in Python, with its own random numbers and an auction that tries each limit in the book. It ran 200 runs of four scenarios, under each of the example's rules and under none. They included good and bad news, scarce cash, a seller who doesn't catch up, and raised and lowered chances in a pause. All 216 averages of prices, depth, unsold shares and pauses agreed within chance, the furthest by 2.5 standard errors.
+- The example cut short at every byte, given twice, in UTF-16, with a byte order mark or CRLF, through links, and from a slow pipe. Odd file names, a folder, closed input and output, and reports piped back in. Each was read, or refused with the right exit code.
+- The random streams of 400 seeds, with 400 runs each, had no number in common among their first draws. A report was the same on one core as on four, and so was an error when repeated.
+- Rules that pause before the sale, in 18 scenarios with good news just before it. None won the pick by starting lower. Counting paused ticks moved the depth in the shipped scenarios by under 4%, for "tight, long".
+- A session of 23,400 ticks, missing populations, very small and large reaches, and pauses that outlast the session.
+
+### For the owner to decide
+Each of these follows README.md or NOTES.md. Each input is the example with the changes given, and `--runs 50` unless it says otherwise.
+
+1. **Shares that the seller never gets to offer turn "postpones" into "calms".** Set `ticks` to 580, and give the seller `catches_up` false and `shares` 100000.
+   - "wide, long" "postpones", since it sells about 14,000 fewer shares than no rule does. With `shares` 1000000, `replay` shows the same prices, depth and shares sold in every tick of every run. Yet the rule now "calms", is the pick, and holds.
+   - Those 14,000 shares are now under a tenth of the sale. The fall really was put off: 7.49% becomes 54.83% with `ticks` 3000, and the rule "postpones" again.
+   - A large number is the only way to describe a seller who keeps selling. Unlike gap 1 above, this needs no news. Should the tenth be of the shares that are sold under no rule?
+2. **If the sale outlasts the session, the pick depends on the tick of the close.** Use that seller, with `shares` 1000000, and the example's 200 runs.
+   - `rank` picks "wide, long" with `ticks` 590 or 630, and says that it holds. With 600 or 610, no rule calms. With 50 runs, 600 picks "moving", which also holds.
+   - At 590, 600, 610 and 630 ticks, "wide, long" closes paused in 112, 186, 200 and 88 runs. Most of those falls count as over, in the middle of the sale, so only 15, 31, 32 and 17 count against it, on either side of the line of a tenth. Should the report warn when the sale is unfinished under no rule?
+3. **`rank` picks a rule without showing that the sale mostly never happened.** Remove the market makers and trend followers, set the value buyers' `margin_percent` to 4, and use 200 runs.
+   - Under no rule, the seller sells nothing in 179 runs, since no bid is within its reach of the last price. `rank` shows a fall of 3.90%, says that all five rules calm, and that the pick holds.
+   - Only `compare` shows that 89.91% is unsold. The warning of gap 2 would cover this.
+4. **Later bad news hides what a rule did for the sale.** Add news of -30% at tick 400. All five rules "postpone", with falls of about 30%, though they calm the sale just as in the example. The fall goes to the session's lowest trade. README.md warns of early news, but not of late news. Should it?
