@@ -1,5 +1,7 @@
 // Whole reports, on scenarios where the fall isn't simply the sale's.
+import ./choice { Limits }
 import ./comparison
+import ./ranking
 import ./report
 import ./scenario { FairValue, News, Scenario }
 import ./traders { Seller }
@@ -16,6 +18,10 @@ fn after_news(news: [News], rule_names: [Str]) -> Scenario {
 }
 
 fn report_on(chosen: Scenario) -> Text { report.render(chosen, comparison.compare(chosen)) }
+
+fn ranking_on(chosen: Scenario) -> Text {
+  report.render_ranking(chosen, ranking.rank(chosen, Limits {}))
+}
 
 const drift_report = """
   Averages of 21 runs of 600 ticks, from seed 1.
@@ -261,4 +267,68 @@ const opening_news_report = """
 test "after bad news at tick 0, the fall begins at the opening price" {
   opening = small_sale_after(News { tick: 0, change_percent: -15 }, ["wide, long"])
   expect report_on(Scenario { ..opening, runs: 7, ticks: 300 }) == opening_news_report
+}
+
+// The seller is still selling at the close, with most of these shares yet to be offered.
+fn endless_sale(shares: Size) -> Scenario {
+  whole = after_news([], ["wide, long"])
+  seller = Seller { ..whole.seller, shares, catches_up: false }
+  Scenario { ..whole, runs: 7, ticks: 580, seller }
+}
+
+const endless_sale_ranking = """
+  rule        band / pause    fall  bad fall  price error  ticks paused  needless  verdict    standing
+  none        -             95.96%    96.42%       65.68%          0.00      0.00  -          -
+  wide, long  7% / 40        7.30%     7.45%        5.02%        240.00      0.00  postpones  -
+
+  No rule calms the market within the limits.
+
+  """
+
+const endless_sale_report = """
+  rule        price error    fall  fall ticks  bid depth  thinnest  ask depth
+  none             65.68%  95.96%         276        305         0        721
+  wide, long        5.02%   7.30%          49      2,797         0      1,530
+
+  rule        band / pause  pauses  repeats  ticks paused   unsold
+  none        -               0.00     0.00             0  100.00%
+  wide, long  7% / 40         6.14     0.00           240  100.00%
+
+  Price from open to close, ▁ 419 to █ 10,031. Paused: = mostly, - at times.
+  fair value  ████████████████████████████████████████████████████████████
+  none        ████████████████████▇▇▆▆▅▅▅▄▄▄▃▃▃▃▃▂▂▂▂▂▂▂▁▁▁▁▁▁▁▁▁▁▁▁▁▁▁▁▁▁
+  wide, long  ████████████████████████████████████████████████████████████
+                                 -====  -====  ===== --====--====---====--
+
+  Against the same runs with no rule:
+  wide, long  postpones: the close more often finds the market paused, or the sale unfinished
+
+  """
+
+test "a rule that holds back the sale postpones it, however many shares are still to come" {
+  expect ranking_on(endless_sale(each(100_000, 1_000_000))).ends_with(endless_sale_ranking)
+  expect report_on(endless_sale(10_000_000_000_000_000)).ends_with(endless_sale_report)
+}
+
+const late_sale_ranking = """
+  rule        band / pause    fall  bad fall  price error  ticks paused  needless  verdict    standing
+  none        -             75.68%    76.48%        3.65%          0.00      0.00  -          -
+  wide, long  7% / 40        8.47%     8.79%        1.77%        107.57      0.00  postpones  -
+
+  No rule calms the market within the limits.
+
+  """
+
+test "a rule that holds back a late sale postpones it, though an earlier fall is over" {
+  news = [News { tick: 50, change_percent: -8 }, News { tick: 200, change_percent: 9 }]
+  dipped = after_news(news, ["wide, long"])
+  seller = Seller {
+    shares: 200_000,
+    start_tick: 570,
+    shares_per_tick: 4000,
+    reach_percent: 5,
+    catches_up: true,
+  }
+
+  expect ranking_on(Scenario { ..dipped, runs: 7, seller }).ends_with(late_sale_ranking)
 }
