@@ -1,6 +1,7 @@
 import random
 import ./choice { Limits }
 import ./fixtures
+import ./traders { Seller }
 
 const largest = "9223372036854775807"
 
@@ -112,4 +113,28 @@ test "a rule's figures and verdict are compare's for it alone, whatever else is 
     expect row[5] == mean(found.ruled[0].runs, run => F64(run.pauses.ticks)).to_fixed(2)
     expect judged[1].starts_with("{row[7]}: ")
   }
+}
+
+type Close = Int where 13 <= it <= 60
+type Unoffered = Int where 1 <= it <= 1 << 55
+
+// All that the two commands conclude: compare's verdicts, and rank's table and pick.
+fn conclusions(chosen: Scenario) -> (Text, Text?) {
+  (verdicts(comparison.compare(chosen)), ranking_of(chosen).cut_text("\n\n").1)
+}
+
+test "shares that the seller never offers change no verdict and no pick" (
+  seed: Int,
+  ticks: Close,
+  catches_up: Bool,
+  unoffered: Unoffered,
+) {
+  crash = Scenario { ..scenario.parse(fixtures.crash), seed, runs: 5, ticks }
+
+  // Its schedule has no room for more than this.
+  shares = (ticks - crash.seller.start_tick) * crash.seller.shares_per_tick
+  seller = Seller { ..crash.seller, shares, catches_up }
+  larger = Seller { ..seller, shares: shares + unoffered }
+  expect conclusions(Scenario { ..crash, seller: larger })
+    == conclusions(Scenario { ..crash, seller })
 }
