@@ -67,7 +67,7 @@ Bad news is any item with a negative `change_percent`, wherever it is in the lis
 | pauses, repeats, ticks paused | How often the market paused, how often that came soon after a reopening, and for how long in all. |
 | unsold | How much of the sale was left at the close. |
 
-A verdict pairs each run with the same run under no rule. A change counts if its 95% confidence interval leaves out zero, and it's more than a tenth: of the figure under no rule, of the sale for unsold shares, or of the runs for a paused close. Two runs are enough for a verdict, but with fewer than about twenty, a real change can go unseen.
+A verdict pairs each run with the same run under no rule. A change counts if its 95% confidence interval leaves out zero, and it's more than a tenth: of the figure under no rule, of the shares sold under no rule for unsold shares, or of the runs for a paused close. So shares that the seller never offers change no verdict. Two runs are enough for a verdict, but with fewer than about twenty, a real change can go unseen.
 
 A rule that never pauses, or has only one run, isn't judged. Otherwise the first of these that fits applies.
 

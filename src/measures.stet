@@ -13,7 +13,7 @@ pub data Measures {
   ask_depth: F64,
   thinnest_bids: Int,
   pauses: Pauses,
-  unsold: F64,  // The fraction of the sale that was left at the close.
+  sold: Int,  // Shares sold by the close. Those left aren't here, as some may never be offered.
   closed_paused: Bool,
   is_fall_over: Bool,  // At the close.
 }
@@ -65,7 +65,7 @@ pub fn measure(scenario: Scenario, samples: [Sample]) -> Measures {
     ask_depth: mean(measured, sample => F64(sample.ask_depth)),
     thinnest_bids: measured.map(sample => sample.bid_depth).min() else panic("a tick is measured"),
     pauses: count_pauses(samples.map(sample => sample.state), scenario.repeat_within_ticks),
-    unsold: if close.unsold == 0 { 0.0 } else { F64(close.unsold) / F64(scenario.seller.shares) },
+    sold: scenario.seller.shares - close.unsold,
     closed_paused: close.state != :open,
     is_fall_over: stays_open(measured[low_tick + 1..], scenario.repeat_within_ticks)
       and close.fair_value >= F64(low),
@@ -131,6 +131,9 @@ pub fn bad_fall(runs: [Measures]) -> F64 {
   falls = runs.map(run => run.fall).sorted_by(fall => fall)
   falls[(95 * falls.size).ceil_div(100) - 1]
 }
+
+// This is exact, where an average of large sales would be rounded.
+pub fn total_sold(runs: [Measures]) -> i128 { runs.sum(run => i128(run.sold)) }
 
 pub fn mean<T>(items: [T], value_of: fn(T) -> F64) -> F64 {
   require not items.is_empty()

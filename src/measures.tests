@@ -14,13 +14,13 @@ test "a sale that's held for two ticks, and then falls by a tenth" {
   expect measures.fall == 0.1 and measures.fall_ticks == 2
   expect measures.bid_depth == 5.0 and measures.ask_depth == 10.0 and measures.thinnest_bids == 0
   expect measures.pauses == Pauses { count: 1, ticks: 2 }
-  expect measures.unsold == 0.0 and not measures.closed_paused
+  expect measures.sold == 10 and not measures.closed_paused
 }
 
 test "a pause that outlasts the session leaves the sale undone" {
   measures = measure_tiny(1000)
   expect measures.fall == 0.0 and measures.fall_ticks == 0 and measures.thinnest_bids == 10
-  expect measures.unsold == 1.0 and measures.closed_paused
+  expect measures.sold == 0 and measures.closed_paused
 }
 
 test "a sale at the first tick falls from the opening price" {
@@ -62,7 +62,7 @@ test "only pauses are counted before the sale, and the close is the very last ti
     ask_depth: 50.0,
     thinnest_bids: 10,
     pauses: Pauses { count: 2, repeats: 1, ticks: 2 },
-    unsold: 0.4,
+    sold: 6,
     closed_paused: true,
     is_fall_over: false,
   }

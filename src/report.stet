@@ -12,7 +12,7 @@ pub fn render(scenario: Scenario, comparison: Comparison) -> Text {
   sections: List<Text> = [
     heading(scenario),
     price_table(outcomes),
-    pause_table(outcomes),
+    pause_table(outcomes, scenario.seller.shares),
     chart.draw(outcomes.map(outcome => chart.Line { name: outcome.name, columns: outcome.course })),
     verdicts(comparison),
   ]
@@ -54,20 +54,20 @@ fn price_row(outcome: Outcome) -> List<Text> {
   ]
 }
 
-fn pause_table(outcomes: [Outcome]) -> Text {
+fn pause_table(outcomes: [Outcome], sale: Size) -> Text {
   titles: List<Text> = ["rule", "band / pause", "pauses", "repeats", "ticks paused", "unsold"]
-  rows = outcomes.map(pause_row)
+  rows = outcomes.map(outcome => pause_row(outcome, sale))
   unicode.format_table([titles] + rows, [:left, :left, :right, :right, :right, :right])
 }
 
-fn pause_row(outcome: Outcome) -> List<Text> {
+fn pause_row(outcome: Outcome, sale: Size) -> List<Text> {
   [
     outcome.name,
     band_and_pause(outcome),
     number(outcome, 2, run => F64(run.pauses.count)),
     number(outcome, 2, run => F64(run.pauses.repeats)),
     number(outcome, 0, run => F64(run.pauses.ticks)),
-    percent(outcome, run => run.unsold),
+    percent(outcome, run => if sale == 0 { 0.0 } else { F64(sale - run.sold) / F64(sale) }),
   ]
 }
 

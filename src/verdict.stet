@@ -1,6 +1,6 @@
 // Judges whether a rule calmed the market or postponed its fall, by pairing each of its runs with
 // the same run under no rule.
-import ./measures { Measures, mean }
+import ./measures { Measures, mean, total_sold }
 
 pub table Verdict | label: Str        | meaning: Str {
   never_pauses    | "never pauses"    | "no price left its band"
@@ -22,7 +22,7 @@ pub fn judge(baseline: [Measures], ruled: [Measures]) -> Verdict {
   if ruled.size < 2 { return :too_few_runs }
 
   pairs = Pairs { baseline, ruled }
-  is_held_back = pairs.change(0.1, run => run.unsold) == :higher
+  is_held_back = pairs.sells_less()
     or pairs.change(0.1, run => if closed_mid_fall(run) { 1.0 } else { 0.0 }) == :higher
 
   // A rule that has paused before the figures start begins its fall at another price. The fall may
@@ -80,6 +80,12 @@ pub proof fn calm_is_earned(
 }
 
 type Pairs { baseline: [Measures], ruled: [Measures] }
+
+// The line of a tenth is drawn in whole shares, so that no rounding can move it.
+fn Pairs.sells_less(self) -> Bool {
+  shortfall = total_sold(@baseline) - total_sold(@ruled)
+  10 * shortfall > total_sold(@baseline) and @change(0.0, run => F64(run.sold)) == :lower
+}
 
 // A change counts only if it's more than a tenth of the figure under no rule.
 fn Pairs.relative_change(self, value_of: fn(Measures) -> F64) -> Change {

@@ -15,7 +15,7 @@ const crash = Measures {
   ask_depth: 100.0,
   thinnest_bids: 0,
   pauses: Pauses {},
-  unsold: 0.0,
+  sold: 1000,
   closed_paused: false,
   is_fall_over: false,
 }
@@ -36,14 +36,14 @@ test "each verdict" {
 }
 
 test "a rule that stops the fall by staying shut has only postponed it" {
-  expect verdict_if_always(Measures { ..paused, fall: 0.0, unsold: 0.5 }) == :holds_back
+  expect verdict_if_always(Measures { ..paused, fall: 0.0, sold: 500 }) == :holds_back
   expect verdict_if_always(Measures { ..paused, fall: 0.0, closed_paused: true }) == :holds_back
 }
 
 test "once the fall is over, a paused close doesn't count, but unsold shares do" {
   over = Measures { ..paused, fall: 0.1, closed_paused: true, is_fall_over: true }
   expect verdict_if_always(over) == :calms
-  expect verdict_if_always(Measures { ..over, unsold: 0.5 }) == :holds_back
+  expect verdict_if_always(Measures { ..over, sold: 500 }) == :holds_back
 }
 
 test "a small change doesn't count, however steady" {
@@ -54,6 +54,12 @@ test "a large change counts only once there are runs enough to rule out chance" 
   runs = [0.05, 0.22].map(fall => Measures { ..paused, fall })
   expect verdict_of(runs + runs) == :unclear
   expect verdict_of(List.filled_by(20, run => runs[run % 2])) == :calms
+}
+
+test "a shortfall in the sale counts only once there are runs enough to rule out chance" {
+  runs = [500, 1000].map(sold => Measures { ..paused, sold })
+  expect verdict_of(runs + runs) == :unclear
+  expect verdict_of(List.filled_by(20, run => runs[run % 2])) == :holds_back
 }
 
 // The chance that Student's t is within `t` of zero. As a function of the angle whose tangent is
@@ -107,8 +113,8 @@ test "each figure's change counts from just past a tenth" {
   expect verdict_if_always(Measures { ..paused, fall_ticks: 56 }) == :postpones
   expect verdict_if_always(Measures { ..paused, fall: 0.1, price_error: 0.0219 }) == :calms
   expect verdict_if_always(Measures { ..paused, fall: 0.1, price_error: 0.0221 }) == :misprices
-  expect verdict_if_always(Measures { ..paused, unsold: 0.099 }) == :unclear
-  expect verdict_if_always(Measures { ..paused, unsold: 0.101 }) == :holds_back
+  expect verdict_if_always(Measures { ..paused, sold: each(901, 900) }) == :unclear
+  expect verdict_if_always(Measures { ..paused, sold: 899 }) == :holds_back
 }
 
 fn verdict_if_shut_in(count: Int) -> Verdict {
@@ -121,8 +127,8 @@ test "a paused close counts if it's in more than a tenth of the runs" {
 
 test "the first verdict that fits applies" {
   slow = Measures { ..paused, fall_ticks: 200 }
-  expect verdict_if_always(Measures { ..slow, fall: 0.3, unsold: 0.5 }) == :deepens
-  expect verdict_if_always(Measures { ..slow, unsold: 0.5 }) == :holds_back
+  expect verdict_if_always(Measures { ..slow, fall: 0.3, sold: 500 }) == :deepens
+  expect verdict_if_always(Measures { ..slow, sold: 500 }) == :holds_back
   expect verdict_if_always(Measures { ..slow, fall: 0.1, price_error: 0.05 }) == :misprices
   expect verdict_if_always(Measures { ..paused, fall_ticks: 10, price_error: 0.0 }) == :unclear
 }
