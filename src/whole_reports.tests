@@ -1,9 +1,11 @@
 // Whole reports, on scenarios where the fall isn't simply the sale's.
+import format
+import ./band { Rule }
 import ./choice { Limits }
 import ./comparison
 import ./ranking
 import ./report
-import ./scenario { FairValue, News, Scenario }
+import ./scenario { FairValue, NamedRule, News, Scenario }
 import ./traders { Seller }
 
 // The example, with this fair value and just these of its rules.
@@ -331,4 +333,34 @@ test "a rule that holds back a late sale postpones it, though an earlier fall is
   }
 
   expect ranking_on(Scenario { ..dipped, runs: 7, seller }).ends_with(late_sale_ranking)
+}
+
+const long_pause_report = """
+  Averages of 2 runs of 600 ticks, from seed 30.
+  The sale of 20,000 shares begins at tick 150.
+
+  rule  price error    fall  fall ticks  bid depth  thinnest  ask depth
+  none        1.33%  19.89%          52      4,198        25      4,678
+  long        2.86%   3.70%         121      7,837       545      6,190
+
+  rule  band / pause  pauses  repeats  ticks paused  unsold
+  none  -               0.00     0.00             0   0.00%
+  long  2% / 200        2.00     1.00           400   0.00%
+
+  Price from open to close, ▁ 8,219 to █ 10,123. Paused: = mostly, - at times.
+  fair value  ████████████████████████████████████████████████████████████
+  none        ████████████████▇▇▆▃▁▂██████████████████████████████████████
+  long        ████████████████▇▇▇▇▇▇▇▇▇▇▇▇▇▇▇▇▇▇▇▇▇▇▇▇▇▇▇▇▇▇▇▇▇▇▇▇▇▇▇▇▇███
+                               ========================================--
+
+  Against the same runs with no rule:
+  long  mixed: the price falls less, but is further from the fair value
+
+  """
+
+test "a rule that doubles the price error is mixed, even in two runs" {
+  rule = format.Flat { value: Rule { band_percent: 2, pause_ticks: 200 } }
+  rules = [NamedRule { name: "long", rule }]
+  expect report_on(Scenario { ..scenario.parse(scenario.example), seed: 30, runs: 2, rules })
+    == long_pause_report
 }
