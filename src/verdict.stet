@@ -18,6 +18,13 @@ pub type Change = lower | same | higher
 pub fn judge(baseline: [Measures], ruled: [Measures]) -> Verdict {
   require baseline.size == ruled.size
 
+  // However few or scattered the runs, "calms" and "mixed" agree with the average price errors.
+  claim if result is :calms | :misprices {
+    free = mean(baseline, run => run.price_error)
+    extra = mean(ruled, run => run.price_error) - free
+    (result == :misprices) == (10.0 * extra > free)
+  }
+
   if ruled.all(run => run.pauses.count == 0) { return :never_pauses }
   if ruled.size < 2 { return :too_few_runs }
 

@@ -222,3 +222,35 @@ test "a verdict on the fall agrees with the prices, wherever the sale found them
     expect found is :calms | :misprices
   }
 }
+
+type Thousandths = Int where 0 <= it <= 40
+data Errors { free: Thousandths, ruled: Thousandths }
+
+test "a smaller fall is mixed just when the average error is over a tenth more, however scattered" (
+  first: Errors,
+  second: Errors,
+  rest: List<Errors>,
+) {
+  errors = [first, second] + rest
+  found = judge(
+    errors.map(run => Measures { ..crash, price_error: F64(run.free) / 1000.0 }),
+    errors.map(run => Measures { ..paused, fall: 0.1, price_error: F64(run.ruled) / 1000.0 }),
+  )
+
+  // Floats can't hold these errors exactly, so the line itself is left to the next test.
+  excess = 10 * errors.sum(run => run.ruled) - 11 * errors.sum(run => run.free)
+  if excess != 0 {
+    expect found == if excess > 0 { :misprices } else { :calms }
+  }
+}
+
+test "an error of exactly a tenth more still calms, and any error is more than none" {
+  (free, ruled, finding) = each(
+    (10.0 / 64.0, 11.0 / 64.0, Verdict.calms),
+    (0.0, 0.0, Verdict.calms),
+    (0.0, 1e-9, Verdict.misprices),
+  )
+  baseline = List.filled(2, Measures { ..crash, price_error: free })
+  scattered = [0.0, 2.0 * ruled].map(price_error => Measures { ..paused, fall: 0.1, price_error })
+  expect judge(baseline, scattered) == finding
+}
