@@ -19,6 +19,7 @@ None.
 13. A trader has at most one turn in a tick. In a tick that begins paused, a trader whose `paused_active_percent` is 0 gets none, and one at 100 gets exactly one, as the seller does.
 14. `paused_active_percent` changes nothing in a run with no pause, or if it's left out or equal to `active_percent`.
 15. Shares that the seller never offers, however many, change no verdict and no pick.
+16. No rule calms if its average price error is more than a tenth above that under no rule, in the runs that judge the pick again too.
 
 ## Other rules
 - Traders see no indicative auction price in a pause, only the last trade's price.
@@ -38,6 +39,7 @@ None.
 - Paused ticks count toward price error and depth, and depth includes orders that are priced past the last price.
 - A verdict's confidence interval is a little wide for some numbers of runs, up to 96.2% at 20 runs, and is never under 95%.
 - Shares sold are compared exactly, so a rule that sells exactly a tenth less than no rule doesn't postpone for that.
+- Price errors are compared as 64-bit floats, so one that's exactly a tenth above that under no rule may land on either side. If there's no error under no rule, any error is more than a tenth above it.
 - Whether a fall is over goes by the exact fair value at the close, which `replay` rounds to two places. If the price never falls, its low is reached in the first tick that's measured.
 - In `replay`, the state `pausing` marks the first tick of a pause, and `low` includes the price at which the tick began.
 - The lowest price is 1. If the fair value rounds to less, or outgrows 64 bits, the command fails.

@@ -73,7 +73,7 @@ A rule that never pauses, or has only one run, isn't judged. Otherwise the first
 
 1. **deepens:** the fall is larger.
 2. **postpones:** more is left unsold, or the market more often closes paused when the fall isn't over.
-3. **calms:** the fall is smaller, and the price error isn't larger. If the error is larger, it's **mixed**.
+3. **calms:** the fall is smaller. But it's **mixed** if the price error exceeds that under no rule by more than a tenth of it. That goes by the unrounded averages alone, with no confidence interval.
 4. **postpones:** the fall takes longer, or it looks larger only because it began higher.
 5. **no clear effect.**
 
@@ -150,6 +150,9 @@ Proved of a run's figures, given the record of its ticks:
 - The fall is measured from the sale or the earliest bad news, whichever comes first, whatever the rule. It goes from the starting price to the lowest of any tick from then on.
 - The fall is found to be over exactly when the two conditions under [The report](#the-report) hold. Those look only at the run's lowest price. So after an earlier, deeper dip, the fall can count as over while a pause is still holding back the sale.
 
+Proved of a verdict, given the runs' figures:
+- No rule calms if its average price error is more than a tenth above that under no rule, and no rule is mixed unless it is. The averages are worked out in floating point, and working them out is only tested.
+
 Proved of a ranking, given each rule's figures and whether it calms:
 - There's a pick exactly when some rule is eligible. It's eligible itself, and no eligible rule beats it.
 - The pick is the cheapest rule that's nearly the best, with ties settled as above. The line of a tenth is worked out in floating point.
@@ -167,4 +170,5 @@ Only tested:
 - That `paused_active_percent` changes nothing in a run with no pause, and that a turn that comes either way keeps its luck and its order.
 - The spread of the random draws, in a pause too, and what each kind of trader decides.
 - Reading scenarios and options, the other figures, and the heading, the tables and the chart.
-- The verdicts and their confidence intervals, including that they count a paused close just when the fall isn't over. Only their last step is proved: "calms" needs a finding that the fall is smaller, and no finding that more is held back or that the error is larger. A change that's small or uncertain isn't a finding, so a rule that calms can still have a larger error, or leave more unsold.
+- That shares which the seller never offers change no verdict and no pick.
+- The rest of the verdicts, and their confidence intervals, including that they count a paused close just when the fall isn't over. Only their last step is proved: "calms" needs a finding that the fall is smaller, and no finding that more is held back. A change that's small or uncertain isn't a finding, so a rule that calms can still leave more unsold. Its error can also be up to a tenth larger.

@@ -68,6 +68,10 @@ test "rank picks a rule only if it's within the limits" with scenarios {
       .contains("calms    pick\n\nPick: today (2% / 10).\n")
     expect run_command("rank - --max-paused 22", input: fixtures.crash).stdout
       .ends_with("calms    over limit\n\nNo rule calms the market within the limits.\n")
+    expect run_command(
+      "rank - --bands 1 --pauses 10 --max-needless 4",
+      input: fixtures.crash,
+    ).stdout.contains("4.86  calms    over limit\n")
   })
 }
 
@@ -115,18 +119,18 @@ const grid_ranking = """
 
   rule   band / pause   fall  bad fall  price error  ticks paused  needless  verdict  standing
   none   -             9.94%    16.17%        1.03%          0.00      0.00  -        -
-  grid   1% / 20       3.35%     3.82%        1.22%         48.52      7.38  calms    option
-  grid   1% / 10       3.77%     4.89%        0.99%         30.43      4.86  calms    pick
+  grid   1% / 20       3.35%     3.82%        1.22%         48.52      7.38  mixed    -
+  grid   1% / 10       3.77%     4.89%        0.99%         30.43      4.86  calms    option
   grid   2% / 20       3.88%     5.87%        1.34%         37.14      0.00  mixed    -
   grid   5% / 20       4.30%     5.08%        1.32%         17.14      0.00  mixed    -
   today  2% / 10       4.38%     6.06%        1.04%         22.86      0.00  calms    option
-  grid   5% / 10       4.66%     5.57%        1.00%         10.00      0.00  calms    option
+  grid   5% / 10       4.66%     5.57%        1.00%         10.00      0.00  calms    pick
   grid   1% / 3        5.21%     8.52%        0.92%         15.43      1.29  calms    beaten
   grid   2% / 3        6.01%    10.49%        0.93%         11.14      0.00  calms    beaten
   grid   5% / 3        7.19%    10.42%        1.01%          5.29      0.00  calms    option
 
-  Pick: grid (1% / 10).
-  On runs 22 to 42 it holds: calms, fall 3.53%, ticks paused 30.00, needless 6.67.
+  Pick: grid (5% / 10).
+  On runs 22 to 42 it fails: mixed, fall 4.80%, ticks paused 8.57, needless 0.00.
 
   """
 
@@ -147,7 +151,7 @@ const limited_ranking = """
   grid   5% / 3        7.19%    10.42%        1.01%          5.29      0.00  calms    option
 
   Pick: grid (5% / 10).
-  On runs 22 to 42 it holds: calms, fall 4.80%, ticks paused 8.57, needless 0.00.
+  On runs 22 to 42 it fails: mixed, fall 4.80%, ticks paused 8.57, needless 0.00.
 
   """
 
@@ -165,8 +169,8 @@ const moving_ranking = """
 
   rule    band / pause       fall  bad fall  price error  ticks paused  needless  verdict       standing
   none    -                 9.78%    15.72%        1.41%          0.00      0.00  -             -
-  moving  1% over 8 / 10    3.86%     5.71%        1.63%         34.44      5.56  calms         over limit
-  today   2.5% / 10         4.56%     6.21%        1.58%         30.00      1.78  calms         option
+  moving  1% over 8 / 10    3.86%     5.71%        1.63%         34.44      5.56  mixed         -
+  today   2.5% / 10         4.56%     6.21%        1.58%         30.00      1.78  mixed         -
   grid    2.5% over 8 / 10  4.76%     8.36%        1.50%         17.78      0.00  calms         pick
   grid    60% over 8 / 10   9.78%    15.72%        1.41%          0.00      0.00  never pauses  -
 

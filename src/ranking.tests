@@ -4,7 +4,8 @@ import ./session
 
 // With a band of 1%, the quiet day has pauses too.
 fn tight() -> Scenario {
-  scenario.parse(fixtures.crash.replace(`"band_percent": 2`, `"band_percent": 1`))
+  written = scenario.parse(fixtures.crash.replace(`"band_percent": 2`, `"band_percent": 1`))
+  Scenario { ..written, seed: 8 }
 }
 
 fn runs_22_to_42(day: Scenario, rule_name: Str) -> List<Measures> {
@@ -24,10 +25,16 @@ test "the pick is judged again on the next runs of both days, against those runs
 }
 
 test "a pick fails if only its needless passes the limit in the next runs, and stays the pick" {
-  // Its needless is 4.86 at first, and then 6.67.
+  // Its needless is 2.19 at first, and then 6.67.
   ranking = rank(tight(), Limits { needless: 6 })
   expect ranking.entries[0].standing == :pick
   expect ranking.pick is some(pick) and pick.retrial.verdict == :calms and not pick.holds
+}
+
+test "a pick fails if its price error is over a tenth more in the next runs" {
+  // There it's 0.93%, against 0.83% under no rule, which is within the confidence interval.
+  pick = rank(Scenario { ..tight(), seed: 1 }, Limits {}).pick else panic("it calms")
+  expect pick.retrial.verdict == :misprices and not pick.holds
 }
 
 test "the quiet day goes by its own pauses" {

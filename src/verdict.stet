@@ -20,8 +20,8 @@ pub fn judge(baseline: [Measures], ruled: [Measures]) -> Verdict {
 
   // However few or scattered the runs, "calms" and "mixed" agree with the average price errors.
   claim if result is :calms | :misprices {
-    free = mean(baseline, run => run.price_error)
-    extra = mean(ruled, run => run.price_error) - free
+    free = average_error(baseline)
+    extra = average_error(ruled) - free
     (result == :misprices) == (10.0 * extra > free)
   }
 
@@ -43,7 +43,7 @@ pub fn judge(baseline: [Measures], ruled: [Measures]) -> Verdict {
   is_later = pairs.relative_change(run => F64(run.fall_ticks)) == :higher
     or (fall == :higher and began_higher)
 
-  weigh(fall, aligned_fall, is_held_back, pairs.relative_change(run => run.price_error), is_later)
+  weigh(fall, aligned_fall, is_held_back, pairs.is_mispriced(), is_later)
 }
 
 // Once the fall is over, a paused close has none of it to hold back.
@@ -63,15 +63,15 @@ table weigh(
   fall: Change,
   aligned_fall: Change,
   is_held_back: Bool,
-  price_error: Change,
+  is_mispriced: Bool,
   is_later: Bool,
 ) -> Verdict {
-  :higher | :higher | _    | _               | _     => :deepens
-  _       | _       | true | _               | _     => :holds_back
-  :lower  | :lower  | _    | :lower or :same | _     => :calms
-  :lower  | :lower  | _    | :higher         | _     => :misprices
-  _       | _       | _    | _               | true  => :postpones
-  _       | _       | _    | _               | false => :unclear
+  :higher | :higher | _    | _     | _     => :deepens
+  _       | _       | true | _     | _     => :holds_back
+  :lower  | :lower  | _    | false | _     => :calms
+  :lower  | :lower  | _    | true  | _     => :misprices
+  _       | _       | _    | _     | true  => :postpones
+  _       | _       | _    | _     | false => :unclear
 }
 
 // A rule can't earn "calms" by keeping the market shut or the price wrong, or by starting lower.
@@ -79,11 +79,11 @@ pub proof fn calm_is_earned(
   fall: Change,
   aligned_fall: Change,
   is_held_back: Bool,
-  price_error: Change,
+  is_mispriced: Bool,
   is_later: Bool,
 ) {
-  claim (weigh(fall, aligned_fall, is_held_back, price_error, is_later) == :calms)
-    == (fall == :lower and aligned_fall == :lower and not is_held_back and price_error != :higher)
+  claim (weigh(fall, aligned_fall, is_held_back, is_mispriced, is_later) == :calms)
+    == (fall == :lower and aligned_fall == :lower and not is_held_back and not is_mispriced)
 }
 
 type Pairs { baseline: [Measures], ruled: [Measures] }
@@ -93,6 +93,14 @@ fn Pairs.sells_less(self) -> Bool {
   shortfall = total_sold(@baseline) - total_sold(@ruled)
   10 * shortfall > total_sold(@baseline) and @change(0.0, run => F64(run.sold)) == :lower
 }
+
+// This alone has no confidence interval, since doubt about a harm mustn't earn a rule "calms".
+fn Pairs.is_mispriced(self) -> Bool {
+  free = average_error(@baseline)
+  10.0 * (average_error(@ruled) - free) > free
+}
+
+fn average_error(runs: [Measures]) -> F64 { mean(runs, run => run.price_error) }
 
 // A change counts only if it's more than a tenth of the figure under no rule.
 fn Pairs.relative_change(self, value_of: fn(Measures) -> F64) -> Change {
