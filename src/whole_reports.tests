@@ -279,6 +279,10 @@ fn endless_sale(shares: Size) -> Scenario {
 }
 
 const endless_sale_ranking = """
+  Averages of 7 runs of 580 ticks, from seed 1.
+  The sale of 1,000,000 shares begins at tick 150.
+  Under no rule, the seller sells only 87,364 of them.
+
   rule        band / pause    fall  bad fall  price error  ticks paused  needless  verdict    standing
   none        -             95.96%    96.42%       65.68%          0.00      0.00  -          -
   wide, long  7% / 40        7.30%     7.45%        5.02%        240.00      0.00  postpones  -
@@ -288,6 +292,10 @@ const endless_sale_ranking = """
   """
 
 const endless_sale_report = """
+  Averages of 7 runs of 580 ticks, from seed 1.
+  The sale of 10,000,000,000,000,000 shares begins at tick 150.
+  Under no rule, the seller sells only 87,364 of them.
+
   rule        price error    fall  fall ticks  bid depth  thinnest  ask depth
   none             65.68%  95.96%         276        305         0        721
   wide, long        5.02%   7.30%          49      2,797         0      1,530
@@ -308,11 +316,17 @@ const endless_sale_report = """
   """
 
 test "a rule that holds back the sale postpones it, however many shares are still to come" {
-  expect ranking_on(endless_sale(each(100_000, 1_000_000))).ends_with(endless_sale_ranking)
-  expect report_on(endless_sale(10_000_000_000_000_000)).ends_with(endless_sale_report)
+  expect ranking_on(endless_sale(100_000)) == endless_sale_ranking.replace("1,000,000", "100,000")
+  expect ranking_on(endless_sale(1_000_000)) == endless_sale_ranking
+  expect report_on(endless_sale(10_000_000_000_000_000)) == endless_sale_report
 }
 
 const late_sale_ranking = """
+  Averages of 7 runs of 600 ticks, from seed 1.
+  The sale of 200,000 shares begins at tick 570.
+  Under no rule, the seller sells only 18,011 of them.
+  Figures count from the bad news at tick 50.
+
   rule        band / pause    fall  bad fall  price error  ticks paused  needless  verdict    standing
   none        -             75.68%    76.48%        3.65%          0.00      0.00  -          -
   wide, long  7% / 40        8.47%     8.79%        1.77%        107.57      0.00  postpones  -
@@ -332,7 +346,7 @@ test "a rule that holds back a late sale postpones it, though an earlier fall is
     catches_up: true,
   }
 
-  expect ranking_on(Scenario { ..dipped, runs: 7, seller }).ends_with(late_sale_ranking)
+  expect ranking_on(Scenario { ..dipped, runs: 7, seller }) == late_sale_ranking
 }
 
 const long_pause_report = """
@@ -363,4 +377,24 @@ test "a rule that doubles the price error is mixed, even in two runs" {
   rules = [NamedRule { name: "long", rule }]
   expect report_on(Scenario { ..scenario.parse(scenario.example), seed: 30, runs: 2, rules })
     == long_pause_report
+}
+
+const stuck_sale_ranking = """
+  Averages of 41 runs of 600 ticks, from seed 1.
+  The sale of 20,000 shares begins at tick 150.
+  Under no rule, the seller sells only 1,951 of them.
+
+  rule        band / pause   fall  bad fall  price error  ticks paused  needless  verdict          standing
+  none        -             3.91%    39.48%        1.97%          0.00      0.00  -                -
+  wide, long  7% / 40       1.36%    13.93%        0.70%          7.54      0.00  no clear effect  -
+
+  No rule calms the market within the limits.
+
+  """
+
+test "rank says so if the sale mostly never happens" {
+  wary = scenario.parse(scenario.example.replace(`"margin_percent": 1.5`, `"margin_percent": 4`))
+  rules = wary.rules.filter(named => named.name == "wide, long")
+  expect ranking_on(Scenario { ..wary, runs: 41, market_makers: [], trend_followers: [], rules })
+    == stuck_sale_ranking
 }
