@@ -1,6 +1,7 @@
 import random
 import ./choice { Limits }
 import ./fixtures
+import ./session
 import ./traders { Seller }
 
 const largest = "9223372036854775807"
@@ -137,4 +138,55 @@ test "shares that the seller never offers change no verdict and no pick" (
   larger = Seller { ..seller, shares: shares + unoffered }
   expect conclusions(Scenario { ..crash, seller: larger })
     == conclusions(Scenario { ..crash, seller })
+}
+
+// What follows the sale's line in a heading, if it's a warning about the sale.
+fn sale_warning(report: Str) -> Text? {
+  line = report.lines()[2]
+  if line.starts_with("Under no rule") { line } else { none }
+}
+
+fn warning_for(average: Int) -> Text {
+  "Under no rule, the seller sells only {average.with_commas()} of them."
+}
+
+type Sale = Int where 0 <= it <= 400
+type FewRuns = Int where 1 <= it <= 4
+
+test "both headings say what was sold, just when the replays show under nine tenths" (
+  seed: Int,
+  runs: FewRuns,
+  shares: Sale,
+) {
+  busy = scenario.parse(fixtures.busy)
+  chosen = Scenario { ..busy, seed, runs, seller: Seller { ..busy.seller, shares } }
+  var sold = 0
+  for run in 1..=runs {
+    sold += shares - session.play(chosen, none, run)[chosen.ticks - 1].unsold
+  }
+
+  expected = if 10 * sold < 9 * shares * runs { warning_for(sold / runs) } else { none }
+  expect sale_warning(render(chosen, comparison.compare(chosen))) == expected
+  expect sale_warning(ranking_of(chosen)) == expected
+}
+
+type Tenth = Int where 1 <= it <= 7_000_000_000_000_000
+
+test "one share short of nine tenths, in one run of many, is enough for the warning" (
+  tenth: Tenth,
+) {
+  tiny = scenario.parse(fixtures.tiny)
+  chosen = Scenario {
+    ..tiny,
+    runs: 200,
+    rules: [],
+    seller: Seller { ..tiny.seller, shares: 10 * tenth },
+  }
+
+  var found = comparison.compare(chosen)
+  for edit run in found.baseline.runs { run.sold = 9 * tenth }
+  expect sale_warning(render(chosen, found)) is none
+
+  found.baseline.runs[0].sold -= 1
+  expect sale_warning(render(chosen, found)) == warning_for(9 * tenth - 1)
 }
