@@ -39,6 +39,7 @@ None.
 - Paused ticks count toward price error and depth, and depth includes orders that are priced past the last price.
 - A verdict's confidence interval is a little wide for some numbers of runs, up to 96.2% at 20 runs, and is never under 95%.
 - Shares sold are compared exactly, so a rule that sells exactly a tenth less than no rule doesn't postpone for that.
+- The heading's line on an unfinished sale comes straight after the sale's line. Exactly nine tenths sold, or a sale of no shares, gives no line. In `rank` it goes by the table's runs, and not those that judge the pick again.
 - Price errors are compared as 64-bit floats, so one that's exactly a tenth above that under no rule may land on either side. If there's no error under no rule, any error is more than a tenth above it.
 - Whether a fall is over goes by the exact fair value at the close, which `replay` rounds to two places. If the price never falls, its low is reached in the first tick that's measured.
 - In `replay`, the state `pausing` marks the first tick of a pause, and `low` includes the price at which the tick began.

@@ -59,6 +59,12 @@ Each figure is an average over the runs. Pauses are counted over the whole sessi
 
 Bad news is any item with a negative `change_percent`, wherever it is in the list. News of zero or more never moves the start. **One small early item of bad news moves the start too.** The averages then take in the quiet ticks before the sale, and the fall and its ticks are counted from that news. So a short delay may no longer count as postponing, and a rise in between hides that much of the sale's fall.
 
+If the average sold under no rule is less than nine tenths of the sale, the heading gives that average, rounded down:
+
+    Under no rule, the seller sells only 2,018 of them.
+
+**Verdicts on such a sale can turn on the tick of the close.** Try a longer session, or give the seller a larger `reach_percent`.
+
 | Column | Meaning |
 |-|-|
 | price error | The average distance of the last price from the fair value. |
@@ -104,7 +110,7 @@ The candidates are the scenario's rules, and then each of `--bands` with each of
 
     tmp/pausebench rank tmp/crash.json --bands 1,4 --pauses 10,20 --max-paused 60
 
-The table goes from the smallest fall, with ties as listed. Fall, price error, ticks paused and verdict are as in `compare`.
+The table goes from the smallest fall, with ties as listed. The heading, fall, price error, ticks paused and verdict are as in `compare`.
 
 | Column | Meaning |
 |-|-|

@@ -93,7 +93,10 @@ test "the heading says where the figures start, just when that's before the sale
   chosen = schedule.as_scenario()
   text = report.render(chosen, comparison.compare(chosen))
   moved = "Figures count from the bad news at tick {schedule.start()}."
-  expect text.lines()[2] == if schedule.start() < schedule.sale_tick { moved } else { "" }
+
+  // Enough news leaves the sale unfinished, and the heading says that first.
+  lines = text.lines().filter(line => not line.starts_with("Under no rule"))
+  expect lines[2] == if schedule.start() < schedule.sale_tick { moved } else { "" }
 }
 
 fn is_over(fall: [Sample], repeat_within: Wait) -> Bool {
