@@ -561,6 +561,40 @@ test "a sale of which just nine tenths are sold gets no warning" with scenarios 
   expect_output(short_buyer, "compare -", short_buyer_report)
 }
 
+const every_warning_report = """
+  Averages of 3 runs of 8 ticks, from seed 1.
+  The sale of 10 shares begins at tick 2.
+  Under no rule, the seller sells only 8 of them.
+  Figures count from the bad news at tick 1.
+  The opening price is only 999, so rounding may distort the figures.
+
+  rule   price error    fall  fall ticks  bid depth  thinnest  ask depth
+  none         8.73%  10.91%           1          0         0          2
+  three        6.64%  15.02%           4          0         0          5
+
+  rule   band / pause  pauses  repeats  ticks paused  unsold
+  none   -               0.00     0.00             0  20.00%
+  three  5% / 3          1.00     0.00             3  20.00%
+
+  Price from open to close, ▁ 849 to █ 999. Paused: = mostly, - at times.
+  fair value  ████████
+  none        ██▃▃▃▃▃▃
+  three       █████▁▁▁
+                ===
+
+  Against the same runs with no rule:
+  three  deepens: the price falls further
+
+  """
+
+test "a heading with every warning has the one about the price last" with scenarios {
+  input = short_buyer
+    .replace(`"opening_price": 1000`, `"opening_price": 999`)
+    .replace(`"news": []`, `"news": [{"tick": 1, "change_percent": -1}]`)
+    .replace(`"cash": 8100`, `"cash": 7200`)
+  expect_output(input, "compare -", every_warning_report)
+}
+
 test "a bad chance in a pause, or one on the seller, makes a bad scenario" with scenarios {
   too_high = latecomers.replace(`"paused_active_percent": 100`, `"paused_active_percent": 100.5`)
   on_seller = latecomers.replace(`"start_tick"`, `"paused_active_percent": 50, "start_tick"`)

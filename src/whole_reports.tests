@@ -398,3 +398,22 @@ test "rank says so if the sale mostly never happens" {
   expect ranking_on(Scenario { ..wary, runs: 41, market_makers: [], trend_followers: [], rules })
     == stuck_sale_ranking
 }
+
+const dollar_ranking = """
+  Averages of 7 runs of 600 ticks, from seed 1.
+  The sale of 20,000 shares begins at tick 150.
+  Under no rule, the seller sells only 14,177 of them.
+  The opening price is only 40, so rounding may distort the figures.
+
+  rule         band / pause   fall  bad fall  price error  ticks paused  needless  verdict       standing
+  none         -             0.00%     0.00%        0.27%          0.00      0.00  -             -
+  tight, long  2% / 40       0.00%     0.00%        0.27%          0.00      0.00  never pauses  -
+
+  No rule calms the market within the limits.
+
+  """
+
+test "rank warns of a price in dollars" {
+  chosen = Scenario { ..after_news([], ["tight, long"]), runs: 7, opening_price: 40 }
+  expect ranking_on(chosen) == dollar_ranking
+}
