@@ -190,3 +190,22 @@ test "one share short of nine tenths, in one run of many, is enough for the warn
   found.baseline.runs[0].sold -= 1
   expect sale_warning(render(chosen, found)) == warning_for(9 * tenth - 1)
 }
+
+type Opening = Int where 1 <= it <= 2000
+
+test "both headings end with a warning just when the opening price is below 1000" (
+  drawn: Opening,
+  is_late: Bool,
+) {
+  // A late sale comes after the bad news, which gives the heading another line.
+  busy = scenario.parse(fixtures.busy)
+  seller = Seller { ..busy.seller, start_tick: if is_late { 30 } else { 8 } }
+  for opening_price in [drawn, 999, 1000] {
+    chosen = Scenario { ..busy, runs: 1, opening_price, seller, rules: [] }
+    warning = "\nThe opening price is only {opening_price}, so rounding may distort the figures."
+    for text in [render(chosen, comparison.compare(chosen)), ranking_of(chosen)] {
+      expect text.cut_text("\n\n").0.ends_with(warning) == (opening_price < 1000)
+      expect text.contains("rounding") == (opening_price < 1000)
+    }
+  }
+}
