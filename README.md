@@ -23,6 +23,12 @@ A scenario named `-` is read from standard input. The exit code is 1 for a bad s
 ## Scenarios
 A scenario is JSON, like [the example](scenarios/flash-crash.json). Time is in ticks from 0, and prices and cash are whole numbers of one unit, such as cents. A field is required unless a default is given here.
 
+**Choose a small unit.** Limits are rounded to whole prices, so a price in dollars gives another market. With 50 runs, the example's fall under no rule is 24.47% at an `opening_price` of 10000, 45.49% at 100, and 0.60% at 40. Below 1000, the scenario still runs, and the heading of `compare` and `rank` ends with a warning:
+
+    The opening price is only 40, so rounding may distort the figures.
+
+Rounding doesn't stop at 1000, where that fall is 27.48%. To use a smaller unit, multiply `opening_price` and each `cash` by the same number.
+
 | Field | Meaning |
 |-|-|
 | `seed`, `runs` | Which sessions to play, and how many under each rule. The defaults are 1 and 100. |

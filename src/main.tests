@@ -9,6 +9,7 @@ fn with_tool(scene: fn()) {
 const tiny_report = """
   Averages of 2 runs of 5 ticks, from seed 1.
   The sale of 10 shares begins at tick 1.
+  The opening price is only 100, so rounding may distort the figures.
 
   rule   price error    fall  fall ticks  bid depth  thinnest  ask depth
   none        10.00%  10.00%           0          0         0          9
@@ -45,6 +46,7 @@ test "compare reports on a file, or on standard input" with scenarios {
 const tiny_ranking = """
   Averages of 2 runs of 5 ticks, from seed 1.
   The sale of 10 shares begins at tick 1.
+  The opening price is only 100, so rounding may distort the figures.
 
   rule   band / pause    fall  bad fall  price error  ticks paused  needless  verdict       standing
   none   -             10.00%    10.00%       10.00%          0.00      0.00  -             -
@@ -364,6 +366,7 @@ test "buyers come running from a pause's second tick" with scenarios {
 const latecomers_report = """
   Averages of 3 runs of 8 ticks, from seed 1.
   The sale of 10 shares begins at tick 2.
+  The opening price is only 100, so rounding may distort the figures.
 
   rule   price error    fall  fall ticks  bid depth  thinnest  ask depth
   none        10.00%  10.00%           0          0         0          0
@@ -396,6 +399,7 @@ test "a pause of one tick brings nobody" with scenarios {
 const latecomers_ranking = """
   Averages of 3 runs of 8 ticks, from seed 1.
   The sale of 10 shares begins at tick 2.
+  The opening price is only 100, so rounding may distort the figures.
 
   rule  band / pause    fall  bad fall  price error  ticks paused  needless  verdict       standing
   none  -             10.00%    10.00%       10.00%          0.00      0.00  -             -

@@ -96,7 +96,8 @@ test "the heading says where the figures start, just when that's before the sale
 
   // Enough news leaves the sale unfinished, and the heading says that first.
   lines = text.lines().filter(line => not line.starts_with("Under no rule"))
-  expect lines[2] == if schedule.start() < schedule.sale_tick { moved } else { "" }
+  coarse = "The opening price is only 100, so rounding may distort the figures."
+  expect lines[2] == if schedule.start() < schedule.sale_tick { moved } else { coarse }
 }
 
 fn is_over(fall: [Sample], repeat_within: Wait) -> Bool {

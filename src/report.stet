@@ -37,6 +37,11 @@ fn heading(scenario: Scenario, baseline: Outcome) -> Text {
     text.add("Figures count from the bad news at tick {start}.\n")
   }
 
+  price = scenario.opening_price
+  if price < 1000 {
+    text.add("The opening price is only {price}, so rounding may distort the figures.\n")
+  }
+
   text
 }
 
