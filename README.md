@@ -65,6 +65,8 @@ Each figure is an average over the runs. Pauses are counted over the whole sessi
 
 Bad news is any item with a negative `change_percent`, wherever it is in the list. News of zero or more never moves the start. **One small early item of bad news moves the start too.** The averages then take in the quiet ticks before the sale, and the fall and its ticks are counted from that news. So a short delay may no longer count as postponing, and a rise in between hides that much of the sale's fall.
 
+**Late bad news can hide the sale.** The fall goes to the session's lowest trade, so a deeper, later drop hides what a rule did for the sale. With news of -30% at tick 400, all five of the example's rules postpone, though they calm the sale as before.
+
 If the average sold under no rule is less than nine tenths of the sale, the heading gives that average, rounded down:
 
     Under no rule, the seller sells only 2,018 of them.

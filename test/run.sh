@@ -26,6 +26,11 @@ sed 's/"tick": 150/"tick": 70/' "$scenarios/bad-news.json" | "$PROGRAM" compare 
 expect_line early '^none  *[0-9.]*%  16\.54% '
 expect_line early '^tight, long  *postpones'
 
+# A deeper, later drop hides what all five rules did for the sale, as README.md warns.
+sed 's/"news": \[\]/"news": [{"tick": 400, "change_percent": -30}]/' "$scenarios/flash-crash.json" |
+  "$PROGRAM" compare - --runs 50 > late
+[ "$(grep -c '  postpones: the fall still comes' late)" -eq 5 ]
+
 # All five rules calm the example. These are the picks that README.md shows.
 "$PROGRAM" rank "$scenarios/flash-crash.json" > ranked
 expect_line ranked '^Pick: tight, long (2% / 40)\.$'
