@@ -28,3 +28,22 @@ cat > path.json <<END
 END
 timeout 30 "$PROGRAM" replay path.json > path.csv
 tail -n 1 path.csv | grep -q '^399999,9980.02,'
+
+# Half of the largest sale is sold in each run, which adds up to more than 64 bits can hold.
+cat > huge.json <<END
+{
+  "ticks": 3, "runs": 1000, "opening_price": 1, "fair_value": {"volatility_percent": 0},
+  "value_buyers": [{
+    "count": 1, "cash": $(((1 << 55) + 1)), "shares": 0, "active_percent": 100,
+    "order_shares": $((1 << 56)), "margin_percent": 1, "error_percent": 0
+  }],
+  "seller": {
+    "shares": $((1 << 56)), "start_tick": 1, "shares_per_tick": $((1 << 56)), "reach_percent": 1
+  },
+  "rules": [{"name": "a", "band_percent": 1, "pause_ticks": 1}]
+}
+END
+for command in compare rank; do
+  "$PROGRAM" $command huge.json > report
+  grep -q '^Under no rule, the seller sells only 36,028,797,018,963,969 of them\.$' report
+done
