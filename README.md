@@ -81,7 +81,7 @@ If the average sold under no rule is less than nine tenths of the sale, the head
 | pauses, repeats, ticks paused | How often the market paused, how often that came soon after a reopening, and for how long in all. |
 | unsold | How much of the sale was left at the close. |
 
-A verdict pairs each run with the same run under no rule. A change counts if its 95% confidence interval leaves out zero, and it's more than a tenth: of the figure under no rule, of the shares sold under no rule for unsold shares, or of the runs for a paused close. So shares that the seller never offers change no verdict. Two runs are enough for a verdict, but with fewer than about twenty, a real change can go unseen.
+A verdict pairs each run with the same run under no rule. Except for the price error, a change counts if its 95% confidence interval leaves out zero, and it's more than a tenth: of the figure under no rule, of the shares sold under no rule for unsold shares, or of the runs for a paused close. So shares that the seller never offers change no verdict. Two runs are enough for a verdict, but with fewer than about twenty, a real change can go unseen.
 
 A rule that never pauses, or has only one run, isn't judged. Otherwise the first of these that fits applies.
 
