@@ -6,6 +6,12 @@ fn with_tool(scene: fn()) {
   scenarios.run(main, autostart: false, files: [("tiny.json", fixtures.tiny)], scene)
 }
 
+fn expect_output(input: Str, command: Str, stdout: Str) {
+  with_tool(() => {
+    expect run_command(command, input) == CommandResult { stdout }
+  })
+}
+
 const tiny_report = """
   Averages of 2 runs of 5 ticks, from seed 1.
   The sale of 10 shares begins at tick 1.
@@ -103,16 +109,7 @@ test "rank picks the first of two rules that are alike, and says if it then pass
   twins = fixtures.crash
     .replace(`"runs": 21`, `"runs": 7`)
     .replace(`{"name": "today", "band_percent": 2, "pause_ticks": 10}`, three_rules)
-  with_tool(() => {
-    expect run_command("rank - --max-paused 22", input: twins)
-      == CommandResult { stdout: twins_ranking }
-  })
-}
-
-fn expect_ranking(input: Str, options: Str, stdout: Str) {
-  with_tool(() => {
-    expect run_command("rank - {options}", input) == CommandResult { stdout }
-  })
+  expect_output(twins, "rank - --max-paused 22", twins_ranking)
 }
 
 const grid_ranking = """
@@ -137,7 +134,7 @@ const grid_ranking = """
   """
 
 test "rank tries a grid, without the rule that the scenario has already" with scenarios {
-  expect_ranking(fixtures.crash, "--bands 1,2,5 --pauses 3,10,20", grid_ranking)
+  expect_output(fixtures.crash, "rank - --bands 1,2,5 --pauses 3,10,20", grid_ranking)
 }
 
 const limited_ranking = """
@@ -158,9 +155,9 @@ const limited_ranking = """
   """
 
 test "a rule that's over a limit neither beats another nor sets the best fall" with scenarios {
-  expect_ranking(
+  expect_output(
     fixtures.crash,
-    "--bands 1,5 --pauses 3,10 --max-paused 10 --max-needless 0",
+    "rank - --bands 1,5 --pauses 3,10 --max-paused 10 --max-needless 0",
     limited_ranking,
   )
 }
@@ -187,9 +184,9 @@ test "a window makes the grid's bands moving, and the quiet day has no good news
     .replace(`"runs": 21`, `"runs": 9`)
     .replace(`0.1},`, `0.2, "news": [{"tick": 60, "change_percent": 4}]},`)
     .replace(`2, "pause_ticks": 10}`, `2.5, "pause_ticks": 10}, ` + moving)
-  expect_ranking(
+  expect_output(
     input,
-    "--bands 2.5,1,2.5,60 --pauses 10 --window 8 --max-needless 3",
+    "rank - --bands 2.5,1,2.5,60 --pauses 10 --window 8 --max-needless 3",
     moving_ranking,
   )
 }
@@ -214,7 +211,7 @@ test "after bad news, no rule calms the market" with scenarios {
     .replace(`"runs": 21`, `"runs": 7`)
     .replace(`0.1},`, `0.1, "news": [{"tick": 5, "change_percent": -15}]},`)
     .replace(`"shares": 2000`, `"shares": 400`)
-  expect_ranking(input, "--bands 1,5 --pauses 10", bad_news_ranking)
+  expect_output(input, "rank - --bands 1,5 --pauses 10", bad_news_ranking)
 }
 
 const lucky_ranking = """
@@ -233,7 +230,7 @@ const lucky_ranking = """
   """
 
 test "a lucky pick fails on the next runs" with scenarios {
-  expect_ranking(fixtures.crash, "--bands 2,5 --pauses 3 --seed 8 --runs 5", lucky_ranking)
+  expect_output(fixtures.crash, "rank - --bands 2,5 --pauses 3 --seed 8 --runs 5", lucky_ranking)
 }
 
 test "rank names an option that's bad or missing, before it reads the scenario" with scenarios {
@@ -315,12 +312,6 @@ test "a reader that goes away ends the tool with 141" with scenarios {
     process = start_command("example")
     process.close_output()
     expect process.wait_for_exit(1m) == 141
-  })
-}
-
-fn expect_output(input: Str, command: Str, stdout: Str) {
-  with_tool(() => {
-    expect run_command(command, input) == CommandResult { stdout }
   })
 }
 
@@ -417,7 +408,7 @@ const latecomers_ranking = """
 
 test "rank picks the shortest pause that brings the buyers" with scenarios {
   no_rules = latecomers.cut_text(`"rules"`).0 + `"rules": []}`
-  expect_ranking(no_rules, "--bands 5,20 --pauses 1,2,3", latecomers_ranking)
+  expect_output(no_rules, "rank - --bands 5,20 --pauses 1,2,3", latecomers_ranking)
 }
 
 // The only buyer stays away in the pause, and so misses the news.

@@ -1,6 +1,6 @@
 import ./band { Rule }
 import ./fixtures
-import ./orders { Price }
+import ./helpers { sample_at }
 import ./traders { Seller }
 
 fn measure_tiny(pause_ticks: band.Ticks) -> Measures {
@@ -36,21 +36,16 @@ test "a pause is a repeat only if it comes soon after a reopening" {
   expect count_pauses(states, 2).repeats == 2
 }
 
-// The fair value is 100, and the asks are twice as deep as the bids.
-fn sample_at(price: Price, low: Price, bid_depth: Int, state: session.State = :open) -> Sample {
-  Sample { fair_value: 100.0, price, low, state, bid_depth, ask_depth: 2 * bid_depth, unsold: 10 }
-}
-
 test "only pauses are counted before the sale, and the close is the very last tick" {
   tiny = scenario.parse(fixtures.tiny)
   late = Scenario { ..tiny, seller: Seller { ..tiny.seller, start_tick: 2 } }
   samples = [
-    sample_at(50, low: 10, bid_depth: 0, state: :pausing),
+    sample_at(50, low: 10, state: :pausing),
     sample_at(200, low: 50, bid_depth: 1),
     sample_at(150, low: 111, bid_depth: 40),
     sample_at(125, low: 110, bid_depth: 10),
     sample_at(100, low: 100, bid_depth: 20),
-    Sample { ..sample_at(125, low: 100, bid_depth: 30, state: :pausing), unsold: 4 },
+    Sample { ..sample_at(125, low: 100, state: :pausing, bid_depth: 30), unsold: 4 },
   ]
 
   expect measure(late, samples) == Measures {

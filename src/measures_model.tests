@@ -1,8 +1,7 @@
 // Tries the figures and the verdicts on drawn sessions, against README.md's words.
-import ./comparison
 import ./fixtures
+import ./helpers { report_on, sample_at }
 import ./measures { Measures, mean }
-import ./report
 import ./scenario { FairValue, Jump, News, Scenario }
 import ./session { Sample }
 import ./traders { Seller }
@@ -25,16 +24,13 @@ fn samples_of(stretches: [Stretch]) -> List<Sample> {
     for _ in 0..=stretch.ticks {
       low = min(min(price, stretch.dip), stretch.price)
       price = stretch.price
-      samples.push(sample_at(price, low, state))
+      samples.push(Sample { ..sample_at(price, low, state), bid_depth: low, ask_depth: price })
     }
   }
 
-  samples.grow_to(max(samples.size, 6), sample_at(price, price, :open))
+  steady = Sample { ..sample_at(price, price), bid_depth: price, ask_depth: price }
+  samples.grow_to(max(samples.size, 6), steady)
   samples
-}
-
-fn sample_at(price: Level, low: Level, state: session.State) -> Sample {
-  Sample { fair_value: 100.0, price, low, state, bid_depth: low, ask_depth: price, unsold: 0 }
 }
 
 table Tone    | change_percent: Jump {
@@ -91,7 +87,7 @@ test "the heading says where the figures start, just when that's before the sale
   schedule: Schedule,
 ) {
   chosen = schedule.as_scenario()
-  text = report.render(chosen, comparison.compare(chosen))
+  text = report_on(chosen)
   moved = "Figures count from the bad news at tick {schedule.start()}."
 
   // Enough news leaves the sale unfinished, and the heading says that first.
@@ -145,7 +141,7 @@ test "a paused close counts against a rule exactly when the fall isn't over" (
 fn run_that_sells(sold: Size, shares: Size) -> Measures {
   tiny = scenario.parse(fixtures.tiny)
   chosen = Scenario { ..tiny, seller: Seller { ..tiny.seller, shares } }
-  close = Sample { ..sample_at(100, 100, :open), unsold: shares - sold }
+  close = Sample { ..sample_at(100, 100), unsold: shares - sold }
   measures.measure(chosen, [sample_at(100, 100, :pausing), close])
 }
 

@@ -1,6 +1,6 @@
 import random
-import ./choice { Limits }
 import ./fixtures
+import ./helpers { ranking_on, report_on }
 import ./session
 import ./traders { Seller }
 
@@ -64,32 +64,28 @@ fn extreme_scenario(seed: u32) -> Scenario {
 }
 
 test "numbers at the ends of their ranges give a report, with no panic or NaN" (seed: u32) {
-  extreme = extreme_scenario(seed)
-  text = render(extreme, comparison.compare(extreme))
+  text = report_on(extreme_scenario(seed))
   expect not text.contains("NaN") and not text.lower_ascii().contains("inf")
 }
 
 test "a scenario with no rules still shows the market under none" {
-  bare = Scenario { ..extreme_scenario(0), rules: [] }
-  text = render(bare, comparison.compare(bare))
+  text = report_on(Scenario { ..extreme_scenario(0), rules: [] })
   expect text.contains("\nnone ") and text.ends_with("The scenario has no rules to compare.\n")
 }
 
-fn ranking_of(chosen: Scenario) -> Text { render_ranking(chosen, ranking.rank(chosen, Limits {})) }
-
 test "numbers at the ends of their ranges give a ranking, with no panic or NaN" (seed: u32) {
-  text = ranking_of(extreme_scenario(seed))
+  text = ranking_on(extreme_scenario(seed))
   expect not text.contains("NaN") and not text.lower_ascii().contains("inf")
 }
 
 test "a ranking of no rules shows the market under none, and has no pick" {
-  text = ranking_of(Scenario { ..extreme_scenario(0), rules: [] })
+  text = ranking_on(Scenario { ..extreme_scenario(0), rules: [] })
   expect text.contains("\nnone ")
   expect text.ends_with("-\n\nNo rule calms the market within the limits.\n")
 }
 
 test "a line break in the pick's name doesn't start a line" {
-  text = ranking_of(scenario.parse(fixtures.crash.replace("today", `to\nday`)))
+  text = ranking_on(scenario.parse(fixtures.crash.replace("today", `to\nday`)))
   expect text.contains("\nto\u{FFFD}day ") and text.contains("\nPick: to\u{FFFD}day (2% / 10).\n")
 }
 
@@ -104,7 +100,7 @@ test "a rule's figures and verdict are compare's for it alone, whatever else is 
   seed: Int,
 ) {
   busy = Scenario { ..scenario.parse(fixtures.busy), seed }
-  ranked = ranking_of(busy)
+  ranked = ranking_on(busy)
   for named in busy.rules {
     alone = Scenario { ..busy, rules: [named] }
     found = comparison.compare(alone)
@@ -121,7 +117,7 @@ type Unoffered = Int where 1 <= it <= 1 << 55
 
 // All that the two commands conclude: compare's verdicts, and rank's table and pick.
 fn conclusions(chosen: Scenario) -> (Text, Text?) {
-  (verdicts(comparison.compare(chosen)), ranking_of(chosen).cut_text("\n\n").1)
+  (verdicts(comparison.compare(chosen)), ranking_on(chosen).cut_text("\n\n").1)
 }
 
 test "shares that the seller never offers change no verdict and no pick" (
@@ -166,8 +162,8 @@ test "both headings say what was sold, just when the replays show under nine ten
   }
 
   expected = if 10 * sold < 9 * shares * runs { warning_for(sold / runs) } else { none }
-  expect sale_warning(render(chosen, comparison.compare(chosen))) == expected
-  expect sale_warning(ranking_of(chosen)) == expected
+  expect sale_warning(report_on(chosen)) == expected
+  expect sale_warning(ranking_on(chosen)) == expected
 }
 
 type Tenth = Int where 1 <= it <= 7_000_000_000_000_000
@@ -203,7 +199,7 @@ test "both headings end with a warning just when the opening price is below 1000
   for opening_price in [drawn, 999, 1000] {
     chosen = Scenario { ..busy, runs: 1, opening_price, seller, rules: [] }
     warning = "\nThe opening price is only {opening_price}, so rounding may distort the figures."
-    for text in [render(chosen, comparison.compare(chosen)), ranking_of(chosen)] {
+    for text in [report_on(chosen), ranking_on(chosen)] {
       expect text.cut_text("\n\n").0.ends_with(warning) == (opening_price < 1000)
       expect text.contains("rounding") == (opening_price < 1000)
     }

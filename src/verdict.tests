@@ -1,10 +1,10 @@
 import math
 import ./comparison
 import ./fixtures
+import ./helpers { sample_at }
 import ./measures { Pauses }
 import ./orders { Price }
 import ./scenario { Scenario }
-import ./session { Sample }
 
 const crash = Measures {
   price_error: 0.02,
@@ -182,18 +182,8 @@ test "a rule that puts off an earlier rise until the sale hasn't calmed anything
 
 // A session that pauses at the price `start`, and then drops to `low` as the sale begins.
 fn measure_drop(start: Price, low: Price) -> Measures {
-  first = Sample {
-    fair_value: 100.0,
-    price: start,
-    low: start,
-    state: :pausing,
-    bid_depth: 0,
-    ask_depth: 0,
-    unsold: 0,
-  }
-
-  second = Sample { ..first, price: low, low, state: :open }
-  measures.measure(scenario.parse(fixtures.tiny), [first, second])
+  samples = [sample_at(start, start, :pausing), sample_at(low, low)]
+  measures.measure(scenario.parse(fixtures.tiny), samples)
 }
 
 type Start = Int where 80 <= it <= 120

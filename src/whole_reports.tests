@@ -1,10 +1,7 @@
 // Whole reports, on scenarios where the fall isn't simply the sale's.
 import format
 import ./band { Rule }
-import ./choice { Limits }
-import ./comparison
-import ./ranking
-import ./report
+import ./helpers { ranking_on, report_on }
 import ./scenario { FairValue, NamedRule, News, Scenario }
 import ./traders { Seller }
 
@@ -17,12 +14,6 @@ fn example_with(fair_value: FairValue, rule_names: [Str]) -> Scenario {
 
 fn after_news(news: [News], rule_names: [Str]) -> Scenario {
   example_with(FairValue { volatility_percent: 0.03, news }, rule_names)
-}
-
-fn report_on(chosen: Scenario) -> Text { report.render(chosen, comparison.compare(chosen)) }
-
-fn ranking_on(chosen: Scenario) -> Text {
-  report.render_ranking(chosen, ranking.rank(chosen, Limits {}))
 }
 
 const drift_report = """

@@ -70,18 +70,20 @@ fn expect_population(members: [Trader], count: Int, account: Account, chance: F6
   expect members.all(trader => trader.turn_chance == TurnChance { open: chance, paused: chance })
 }
 
-// The draws of each of the example's first thousand ticks.
-fn thousand_ticks(run: Int = 1) -> List<List<Draw>> {
-  var world = World(example(), run), ticks = List<List<Draw>>()
-  for tick in 0..1000 {
-    ticks.push(world.advance(tick).in_order(begins_paused: false))
-  }
-
-  ticks
+// The draws of a run's first ticks, if they all begin the same way.
+fn draws_of(
+  chosen: Scenario,
+  ticks: Size,
+  begins_paused: Bool = false,
+  run: Int = 1,
+) -> List<List<Draw>> {
+  var world = World(chosen, run), all = List<List<Draw>>()
+  for tick in 0..ticks { all.push(world.advance(tick).in_order(begins_paused)) }
+  all
 }
 
 test "luck is spread evenly from -1 to 1" {
-  lucks = thousand_ticks().flat_map(draws => draws.map(draw => draw.luck))
+  lucks = draws_of(example(), 1000).flat_map(draws => draws.map(draw => draw.luck))
   expect lucks.all(luck => -1.0 <= luck <= 1.0)
   for low in [-1.0, -0.5, 0.0, 0.5] {
     expect 0.235 < F64(lucks.count(luck => low <= luck < low + 0.5)) / F64(lucks.size) < 0.265
@@ -89,14 +91,16 @@ test "luck is spread evenly from -1 to 1" {
 }
 
 test "nobody has two turns in a tick, and the seller is as often late as early" {
-  ticks = thousand_ticks()
+  ticks = draws_of(example(), 1000)
   expect ticks.all(draws => Set.of(draws.map(draw => draw.trader)).size == draws.size)
 
   early = ticks.count(draws => draws[..draws.size / 2].any(draw => draw.trader == seller_id))
   expect 420 < early < 540
 }
 
-test "each run has turns of its own" { expect thousand_ticks(run: 1) != thousand_ticks(run: 2) }
+test "each run has turns of its own" {
+  expect draws_of(example(), 1000, run: 1) != draws_of(example(), 1000, run: 2)
+}
 
 test "the fair value's steps have no drift, and the volatility as their standard deviation" {
   path = FairValue { volatility_percent: 0.5 }
@@ -137,13 +141,6 @@ fn with_buyers_at(open: Str, paused: Str) -> Scenario {
 }
 
 fn is_buyer(draw: Draw) -> Bool { draw.trader >= 8 }
-
-// The draws of a run's first ticks, if they all begin the same way.
-fn draws_of(chosen: Scenario, ticks: Size, begins_paused: Bool) -> List<List<Draw>> {
-  var world = World(chosen, 1), all = List<List<Draw>>()
-  for tick in 0..ticks { all.push(world.advance(tick).in_order(begins_paused)) }
-  all
-}
 
 test "in a pause, a trader at 0 gets no turn, and one at 100 gets exactly one" (seed: Int) {
   (paused, expected) = each(("0", 0), ("100", 1))
