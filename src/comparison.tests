@@ -1,8 +1,4 @@
-import format
-import ./fixtures
-import ./scenario { NamedRule }
-
-fn busy() -> Scenario { scenario.parse(fixtures.busy) }
+import ./fixtures { busy, named_rule }
 
 test "each rule gets the same runs, numbered from 1 as in replay" {
   outcomes = compare(busy()).outcomes()
@@ -26,8 +22,7 @@ test "a rule's outcome doesn't depend on the other rules, or on its place among 
 }
 
 test "a band that's never reached changes nothing" {
-  rule = Rule { band_percent: 1000, pause_ticks: 5, window_ticks: each(none, 3) }
-  idle = NamedRule { name: "idle", rule: format.Flat { value: rule } }
+  idle = named_rule("idle", 1000, 5, window_ticks: each(none, 3))
   found = compare(Scenario { ..busy(), rules: [idle] })
   expect found.ruled[0].runs == found.baseline.runs
 }

@@ -1,6 +1,33 @@
+// Scenarios that many tests share. A test varies one by setting its fields.
+import format
+import ./band { BandPercent, Rule, Ticks }
+import ./scenario { NamedRule, Scenario }
+
+pub fn example() -> Scenario { scenario.parse(scenario.example) }
+pub fn tiny() -> Scenario { scenario.parse(tiny_json) }
+pub fn busy() -> Scenario { scenario.parse(busy_json) }
+pub fn crash() -> Scenario { scenario.parse(crash_json) }
+
+// The busy market, where a pause sends most market makers away and brings the value buyers running.
+pub fn announced() -> Scenario {
+  var chosen = busy()
+  chosen.market_makers[0].group.value.paused_active_percent = 15
+  chosen.value_buyers[0].group.value.paused_active_percent = 80
+  chosen
+}
+
+pub fn named_rule(
+  name: Str,
+  band_percent: BandPercent,
+  pause_ticks: Ticks,
+  window_ticks: Ticks? = none,
+) -> NamedRule {
+  NamedRule { name, rule: format.Flat(Rule { band_percent, pause_ticks, window_ticks }) }
+}
+
 // A scenario that's small enough to work out by hand. The fair value stays at 100, and each tick
 // one buyer bids 90 for ten shares. From tick 1, the seller offers its ten shares at 80.
-pub const tiny = `
+pub const tiny_json = `
   {
     "runs": 2, "ticks": 5, "opening_price": 100, "fair_value": {"volatility_percent": 0},
     "value_buyers": [{
@@ -17,7 +44,7 @@ pub const tiny = `
   `
 
 // Every kind of trader, in a market that's small enough for a slow model and pauses often.
-pub const busy = `
+const busy_json = `
   {
     "runs": 3, "ticks": 40, "opening_price": 100,
     "fair_value": {"volatility_percent": 0.5, "news": [{"tick": 20, "change_percent": -8}]},
@@ -46,15 +73,8 @@ pub const busy = `
   }
   `
 
-// The same, where a pause sends most market makers away and brings the value buyers running.
-pub fn announced() -> Text {
-  busy
-    .replace(`"active_percent": 60`, `"active_percent": 60, "paused_active_percent": 15`)
-    .replace(`"active_percent": 30`, `"active_percent": 30, "paused_active_percent": 80`)
-}
-
 // A short flash crash, which many rules calm, at different costs.
-pub const crash = `
+const crash_json = `
   {
     "seed": 1, "runs": 21, "ticks": 90, "opening_price": 10000,
     "fair_value": {"volatility_percent": 0.1},

@@ -1,20 +1,18 @@
-fn named(
-  name: Str,
-  band_percent: BandPercent,
-  pause_ticks: Ticks,
-  window_ticks: Ticks? = none,
-) -> NamedRule {
-  NamedRule { name, rule: format.Flat(Rule { band_percent, pause_ticks, window_ticks }) }
-}
+import ./fixtures { named_rule }
 
 test "the grid follows the listed rules, band by band, and leaves out only its own repeats" {
-  listed: List<NamedRule> = [named("a", 1, 5), named("b", 1, 5), named("moving", 2.5, 5, 8)]
+  listed: List<NamedRule> = [
+    named_rule("a", 1, 5),
+    named_rule("b", 1, 5),
+    named_rule("moving", 2.5, 5, 8),
+  ]
   bands = Bands { percents: [2.5, 1, 2.5] }
   pauses = Pauses { ticks: [40, 5, 40] }
   expect candidates(listed, bands, pauses, none)
-    == listed + [named("grid", 2.5, 40), named("grid", 2.5, 5), named("grid", 1, 40)]
+    == listed + [named_rule("grid", 2.5, 40), named_rule("grid", 2.5, 5), named_rule("grid", 1, 40)]
   expect candidates(listed, bands, pauses, 8)
-    == listed + [named("grid", 2.5, 40, 8), named("grid", 1, 40, 8), named("grid", 1, 5, 8)]
+    == listed
+      + [named_rule("grid", 2.5, 40, 8), named_rule("grid", 1, 40, 8), named_rule("grid", 1, 5, 8)]
 }
 
 test "bands and pauses take what a scenario allows" {

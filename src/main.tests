@@ -1,14 +1,18 @@
 // These tests run the real main on a simulated machine.
+import json
 import server/scenarios { CommandResult, run_command, start_command }
-import ./fixtures
+import ./fixtures { named_rule }
+import ./helpers { replace_once, with_field }
+import ./scenario { FairValue, News }
 
 fn with_tool(scene: fn()) {
-  scenarios.run(main, autostart: false, files: [("tiny.json", fixtures.tiny)], scene)
+  scenarios.run(main, autostart: false, files: [("tiny.json", fixtures.tiny_json)], scene)
 }
 
-fn expect_output(input: Str, command: Str, stdout: Str) {
+// Runs a command with this scenario on its standard input.
+fn expect_output(chosen: Scenario, command: Str, stdout: Str) {
   with_tool(() => {
-    expect run_command(command, input) == CommandResult { stdout }
+    expect run_command(command, input: json.encode(chosen)) == CommandResult { stdout }
   })
 }
 
@@ -43,7 +47,8 @@ const tiny_report = """
 test "compare reports on a file, or on standard input" with scenarios {
   with_tool(() => {
     expect run_command("compare tiny.json") == CommandResult { stdout: tiny_report }
-    expect run_command("compare -", input: fixtures.tiny) == CommandResult { stdout: tiny_report }
+    expect run_command("compare -", input: fixtures.tiny_json)
+      == CommandResult { stdout: tiny_report }
     expect run_command("compare tiny.json --runs 1 --seed 7").stdout
       .starts_with("Averages of 1 run of 5 ticks, from seed 7.")
   })
@@ -71,15 +76,14 @@ test "rank lists equal falls as the scenario does, and succeeds with nothing to 
 }
 
 test "rank picks a rule only if it's within the limits" with scenarios {
+  input = json.encode(fixtures.crash())
   with_tool(() => {
-    expect run_command("rank - --max-paused 23 --max-needless 0", input: fixtures.crash).stdout
+    expect run_command("rank - --max-paused 23 --max-needless 0", input).stdout
       .contains("calms    pick\n\nPick: today (2% / 10).\n")
-    expect run_command("rank - --max-paused 22", input: fixtures.crash).stdout
+    expect run_command("rank - --max-paused 22", input).stdout
       .ends_with("calms    over limit\n\nNo rule calms the market within the limits.\n")
-    expect run_command(
-      "rank - --bands 1 --pauses 10 --max-needless 4",
-      input: fixtures.crash,
-    ).stdout.contains("4.86  calms    over limit\n")
+    expect run_command("rank - --bands 1 --pauses 10 --max-needless 4", input).stdout
+      .contains("4.86  calms    over limit\n")
   })
 }
 
@@ -98,17 +102,11 @@ const twins_ranking = """
 
   """
 
-const three_rules = `
-  {"name": "wide", "band_percent": 5, "pause_ticks": 3},
-  {"name": "today", "band_percent": 2, "pause_ticks": 10},
-  {"name": "again", "band_percent": 2, "pause_ticks": 10}
-  `
-
 test "rank picks the first of two rules that are alike, and says if it then passes a limit"
     with scenarios {
-  twins = fixtures.crash
-    .replace(`"runs": 21`, `"runs": 7`)
-    .replace(`{"name": "today", "band_percent": 2, "pause_ticks": 10}`, three_rules)
+  var twins = fixtures.crash()
+  twins.runs = 7
+  twins.rules = [named_rule("wide", 5, 3), named_rule("today", 2, 10), named_rule("again", 2, 10)]
   expect_output(twins, "rank - --max-paused 22", twins_ranking)
 }
 
@@ -134,7 +132,7 @@ const grid_ranking = """
   """
 
 test "rank tries a grid, without the rule that the scenario has already" with scenarios {
-  expect_output(fixtures.crash, "rank - --bands 1,2,5 --pauses 3,10,20", grid_ranking)
+  expect_output(fixtures.crash(), "rank - --bands 1,2,5 --pauses 3,10,20", grid_ranking)
 }
 
 const limited_ranking = """
@@ -156,7 +154,7 @@ const limited_ranking = """
 
 test "a rule that's over a limit neither beats another nor sets the best fall" with scenarios {
   expect_output(
-    fixtures.crash,
+    fixtures.crash(),
     "rank - --bands 1,5 --pauses 3,10 --max-paused 10 --max-needless 0",
     limited_ranking,
   )
@@ -179,13 +177,16 @@ const moving_ranking = """
   """
 
 test "a window makes the grid's bands moving, and the quiet day has no good news" with scenarios {
-  moving = `{"name": "moving", "band_percent": 1, "pause_ticks": 10, "window_ticks": 8}`
-  input = fixtures.crash
-    .replace(`"runs": 21`, `"runs": 9`)
-    .replace(`0.1},`, `0.2, "news": [{"tick": 60, "change_percent": 4}]},`)
-    .replace(`2, "pause_ticks": 10}`, `2.5, "pause_ticks": 10}, ` + moving)
+  var rising = fixtures.crash()
+  rising.runs = 9
+  rising.fair_value = FairValue {
+    volatility_percent: 0.2,
+    news: [News { tick: 60, change_percent: 4 }],
+  }
+
+  rising.rules = [named_rule("today", 2.5, 10), named_rule("moving", 1, 10, window_ticks: 8)]
   expect_output(
-    input,
+    rising,
     "rank - --bands 2.5,1,2.5,60 --pauses 10 --window 8 --max-needless 3",
     moving_ranking,
   )
@@ -207,11 +208,11 @@ const bad_news_ranking = """
   """
 
 test "after bad news, no rule calms the market" with scenarios {
-  input = fixtures.crash
-    .replace(`"runs": 21`, `"runs": 7`)
-    .replace(`0.1},`, `0.1, "news": [{"tick": 5, "change_percent": -15}]},`)
-    .replace(`"shares": 2000`, `"shares": 400`)
-  expect_output(input, "rank - --bands 1,5 --pauses 10", bad_news_ranking)
+  var falling = fixtures.crash()
+  falling.runs = 7
+  falling.fair_value.news = [News { tick: 5, change_percent: -15 }]
+  falling.seller.shares = 400
+  expect_output(falling, "rank - --bands 1,5 --pauses 10", bad_news_ranking)
 }
 
 const lucky_ranking = """
@@ -230,7 +231,7 @@ const lucky_ranking = """
   """
 
 test "a lucky pick fails on the next runs" with scenarios {
-  expect_output(fixtures.crash, "rank - --bands 2,5 --pauses 3 --seed 8 --runs 5", lucky_ranking)
+  expect_output(fixtures.crash(), "rank - --bands 2,5 --pauses 3 --seed 8 --runs 5", lucky_ranking)
 }
 
 test "rank names an option that's bad or missing, before it reads the scenario" with scenarios {
@@ -249,7 +250,8 @@ test "rank names an option that's bad or missing, before it reads the scenario" 
     ("--runs 0", "--runs"),
   )
   with_tool(() => {
-    refused = run_command("rank - {options}", input: each(fixtures.crash, "not JSON"))
+    refused =
+      run_command("rank - {options}", input: each(json.encode(fixtures.crash()), "not JSON"))
     expect refused.exit_code == 2 and refused.stdout == "" and refused.stderr.contains(named)
   })
 }
@@ -272,11 +274,11 @@ test "replay prints one run, under a rule or under none" with scenarios {
 }
 
 test "replay plays the seed and the run that it's asked for" with scenarios {
-  busy = scenario.parse(fixtures.busy)
+  busy = fixtures.busy()
   (options, seed, run) = each(("", 1, 1), (" --run 3", 1, 3), (" --seed 7 --run 2", 7, 2))
   samples = session.play(Scenario { ..busy, seed }, busy.rule_named("long"), run)
   with_tool(() => {
-    expect run_command("replay - --rule long{options}", input: fixtures.busy)
+    expect run_command("replay - --rule long{options}", input: json.encode(busy))
       == CommandResult { stdout: timeline.render(samples) }
   })
 }
@@ -292,7 +294,8 @@ fn failure(exit_code: u8, message: Str) -> CommandResult {
 }
 
 test "each failure has its message and its exit code" with scenarios {
-  worthless = fixtures.tiny.replace(`: 0}`, `: 0, "news": [{"tick": 3, "change_percent": -99.9}]}`)
+  worthless =
+    with_field(fixtures.tiny_json, "fair_value.news", `[{"tick": 3, "change_percent": -99.9}]`)
   with_tool(() => {
     expect run_command("compare x") == failure(2, `"x": no such file or folder`)
     expect run_command("compare -", input: `{}`) == failure(1, `bad scenario: "ticks": is needed`)
@@ -351,7 +354,7 @@ const latecomers_timeline = """
   """
 
 test "buyers come running from a pause's second tick" with scenarios {
-  expect_output(latecomers, "replay - --rule three", latecomers_timeline)
+  expect_output(scenario.parse(latecomers), "replay - --rule three", latecomers_timeline)
 }
 
 const latecomers_report = """
@@ -384,7 +387,7 @@ const latecomers_report = """
   """
 
 test "a pause of one tick brings nobody" with scenarios {
-  expect_output(latecomers, "compare -", latecomers_report)
+  expect_output(scenario.parse(latecomers), "compare -", latecomers_report)
 }
 
 const latecomers_ranking = """
@@ -407,7 +410,7 @@ const latecomers_ranking = """
   """
 
 test "rank picks the shortest pause that brings the buyers" with scenarios {
-  no_rules = latecomers.cut_text(`"rules"`).0 + `"rules": []}`
+  no_rules = Scenario { ..scenario.parse(latecomers), rules: [] }
   expect_output(no_rules, "rank - --bands 5,20 --pauses 1,2,3", latecomers_ranking)
 }
 
@@ -440,7 +443,7 @@ const absent_buyer_timeline = """
   """
 
 test "a trader with no turn in a pause leaves its order for the auction" with scenarios {
-  expect_output(absent_buyer, "replay - --rule three", absent_buyer_timeline)
+  expect_output(scenario.parse(absent_buyer), "replay - --rule three", absent_buyer_timeline)
 }
 
 const pause_only_maker = `
@@ -480,7 +483,11 @@ const pause_only_maker_timeline = """
   """
 
 test "a market maker's quotes from a pause stay after the reopening" with scenarios {
-  expect_output(pause_only_maker, "replay - --rule three", pause_only_maker_timeline)
+  expect_output(
+    scenario.parse(pause_only_maker),
+    "replay - --rule three",
+    pause_only_maker_timeline,
+  )
 }
 
 const never_paused_report = """
@@ -506,12 +513,11 @@ const never_paused_report = """
   """
 
 test "with no pause, the report is the same whatever the chances in one" with scenarios {
-  plain = fixtures.crash
-    .replace(`"seed": 1, "runs": 21, "ticks": 90`, `"seed": 5, "runs": 5, "ticks": 60`)
-    .replace(`"today", "band_percent": 2`, `"far", "band_percent": 50`)
-  announced = plain
-    .replace(`"active_percent": 60`, `"active_percent": 60, "paused_active_percent": 10`)
-    .replace(`"active_percent": 8`, `"active_percent": 8, "paused_active_percent": 37.25`)
+  rules = [named_rule("far", 50, 10)]
+  plain = Scenario { ..fixtures.crash(), seed: 5, runs: 5, ticks: 60, rules }
+  var announced = copy plain
+  announced.market_makers[0].group.value.paused_active_percent = 10
+  announced.value_buyers[0].group.value.paused_active_percent = 37.25
   expect_output(each(plain, announced), "compare -", never_paused_report)
 }
 
@@ -553,7 +559,7 @@ const short_buyer_report = """
   """
 
 test "a sale of which just nine tenths are sold gets no warning" with scenarios {
-  expect_output(short_buyer, "compare -", short_buyer_report)
+  expect_output(scenario.parse(short_buyer), "compare -", short_buyer_report)
 }
 
 const every_warning_report = """
@@ -583,16 +589,16 @@ const every_warning_report = """
   """
 
 test "a heading with every warning has the one about the price last" with scenarios {
-  input = short_buyer
-    .replace(`"opening_price": 1000`, `"opening_price": 999`)
-    .replace(`"news": []`, `"news": [{"tick": 1, "change_percent": -1}]`)
-    .replace(`"cash": 8100`, `"cash": 7200`)
-  expect_output(input, "compare -", every_warning_report)
+  var chosen = scenario.parse(short_buyer)
+  chosen.opening_price = 999
+  chosen.fair_value.news = [News { tick: 1, change_percent: -1 }]
+  chosen.value_buyers[0].group.value.cash = 7200
+  expect_output(chosen, "compare -", every_warning_report)
 }
 
 test "a bad chance in a pause, or one on the seller, makes a bad scenario" with scenarios {
-  too_high = latecomers.replace(`"paused_active_percent": 100`, `"paused_active_percent": 100.5`)
-  on_seller = latecomers.replace(`"start_tick"`, `"paused_active_percent": 50, "start_tick"`)
+  too_high = with_field(latecomers, "value_buyers[1].paused_active_percent", "100.5")
+  on_seller = replace_once(latecomers, `"start_tick"`, `"paused_active_percent": 50, "start_tick"`)
   with_tool(() => {
     expect run_command("compare -", input: too_high)
       == failure(1, `bad scenario: "value_buyers[1].paused_active_percent": must be 0 to 100`)

@@ -4,7 +4,7 @@ import ./helpers { sample_at }
 import ./traders { Seller }
 
 fn measure_tiny(pause_ticks: band.Ticks) -> Measures {
-  tiny = scenario.parse(fixtures.tiny)
+  tiny = fixtures.tiny()
   measure(tiny, session.play(tiny, Rule { band_percent: 5, pause_ticks }, 1))
 }
 
@@ -24,9 +24,9 @@ test "a pause that outlasts the session leaves the sale undone" {
 }
 
 test "a sale at the first tick falls from the opening price" {
-  early = scenario.parse(
-    fixtures.tiny.replace(`"start_tick": 1`, `"start_tick": 0`).replace(": 20}", ": 10}")
-  )
+  var early = fixtures.tiny()
+  early.seller.start_tick = 0
+  early.seller.reach_percent = 10
   expect measure(early, session.play(early, none, 1)).fall == 0.1
 }
 
@@ -37,7 +37,7 @@ test "a pause is a repeat only if it comes soon after a reopening" {
 }
 
 test "only pauses are counted before the sale, and the close is the very last tick" {
-  tiny = scenario.parse(fixtures.tiny)
+  tiny = fixtures.tiny()
   late = Scenario { ..tiny, seller: Seller { ..tiny.seller, start_tick: 2 } }
   samples = [
     sample_at(50, low: 10, state: :pausing),

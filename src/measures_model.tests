@@ -45,7 +45,7 @@ data Item { tick: Tick, tone: Tone }
 data Schedule { sale_tick: Tick, items: List<Item> }
 
 fn Schedule.as_scenario(self) -> Scenario {
-  tiny = scenario.parse(fixtures.tiny)
+  tiny = fixtures.tiny()
   news = @items.map(item => News { tick: item.tick, change_percent: item.tone.change_percent })
   Scenario {
     ..tiny,
@@ -139,7 +139,7 @@ test "a paused close counts against a rule exactly when the fall isn't over" (
 
 // A run with a pause and no fall, in which the seller sells `sold` of its `shares`.
 fn run_that_sells(sold: Size, shares: Size) -> Measures {
-  tiny = scenario.parse(fixtures.tiny)
+  tiny = fixtures.tiny()
   chosen = Scenario { ..tiny, seller: Seller { ..tiny.seller, shares } }
   close = Sample { ..sample_at(100, 100), unsold: shares - sold }
   measures.measure(chosen, [sample_at(100, 100, :pausing), close])

@@ -1,11 +1,10 @@
-import ./fixtures
+import ./fixtures { named_rule }
 import ./measures { Measures }
 import ./session
 
 // With a band of 1%, the quiet day has pauses too.
 fn tight() -> Scenario {
-  written = scenario.parse(fixtures.crash.replace(`"band_percent": 2`, `"band_percent": 1`))
-  Scenario { ..written, seed: 8 }
+  Scenario { ..fixtures.crash(), seed: 8, rules: [named_rule("today", 1, 10)] }
 }
 
 fn runs_22_to_42(day: Scenario, rule_name: Str) -> List<Measures> {
@@ -38,7 +37,7 @@ test "a pick fails if its price error is over a tenth more in the next runs" {
 }
 
 test "the quiet day goes by its own pauses" {
-  announced = scenario.parse(fixtures.announced())
+  announced = fixtures.announced()
   quiet = announced.quiet_day()
   trials = rank(announced, Limits {}).entries.map(entry => entry.trial)
   for trial in trials {
@@ -47,6 +46,6 @@ test "the quiet day goes by its own pauses" {
   }
 
   // Its pauses are long enough for the chances in them to matter.
-  plain = comparison.compare(scenario.parse(fixtures.busy).quiet_day())
+  plain = comparison.compare(fixtures.busy().quiet_day())
   expect trials.any(trial => not plain.ruled.has(trial.quiet))
 }

@@ -1,5 +1,5 @@
 import random
-import ./fixtures
+import ./fixtures { named_rule }
 import ./helpers { ranking_on, report_on }
 import ./session
 import ./traders { Seller }
@@ -85,7 +85,7 @@ test "a ranking of no rules shows the market under none, and has no pick" {
 }
 
 test "a line break in the pick's name doesn't start a line" {
-  text = ranking_on(scenario.parse(fixtures.crash.replace("today", `to\nday`)))
+  text = ranking_on(Scenario { ..fixtures.crash(), rules: [named_rule("to\nday", 2, 10)] })
   expect text.contains("\nto\u{FFFD}day ") and text.contains("\nPick: to\u{FFFD}day (2% / 10).\n")
 }
 
@@ -99,7 +99,7 @@ fn rows_about(name: Str, text: Str) -> List<List<Text>> {
 test "a rule's figures and verdict are compare's for it alone, whatever else is ranked" (
   seed: Int,
 ) {
-  busy = Scenario { ..scenario.parse(fixtures.busy), seed }
+  busy = Scenario { ..fixtures.busy(), seed }
   ranked = ranking_on(busy)
   for named in busy.rules {
     alone = Scenario { ..busy, rules: [named] }
@@ -126,7 +126,7 @@ test "shares that the seller never offers change no verdict and no pick" (
   catches_up: Bool,
   unoffered: Unoffered,
 ) {
-  crash = Scenario { ..scenario.parse(fixtures.crash), seed, runs: 5, ticks }
+  crash = Scenario { ..fixtures.crash(), seed, runs: 5, ticks }
 
   // Its schedule has no room for more than this.
   shares = (ticks - crash.seller.start_tick) * crash.seller.shares_per_tick
@@ -154,7 +154,7 @@ test "both headings say what was sold, just when the replays show under nine ten
   runs: FewRuns,
   shares: Sale,
 ) {
-  busy = scenario.parse(fixtures.busy)
+  busy = fixtures.busy()
   chosen = Scenario { ..busy, seed, runs, seller: Seller { ..busy.seller, shares } }
   var sold = 0
   for run in 1..=runs {
@@ -171,7 +171,7 @@ type Tenth = Int where 1 <= it <= 7_000_000_000_000_000
 test "one share short of nine tenths, in one run of many, is enough for the warning" (
   tenth: Tenth,
 ) {
-  tiny = scenario.parse(fixtures.tiny)
+  tiny = fixtures.tiny()
   chosen = Scenario {
     ..tiny,
     runs: 200,
@@ -194,7 +194,7 @@ test "both headings end with a warning just when the opening price is below 1000
   is_late: Bool,
 ) {
   // A late sale comes after the bad news, which gives the heading another line.
-  busy = scenario.parse(fixtures.busy)
+  busy = fixtures.busy()
   seller = Seller { ..busy.seller, start_tick: if is_late { 30 } else { 8 } }
   for opening_price in [drawn, 999, 1000] {
     chosen = Scenario { ..busy, runs: 1, opening_price, seller, rules: [] }

@@ -1,13 +1,13 @@
 import ./fixtures
 
 test "with no rule, the sale goes through at once" {
-  samples = play(scenario.parse(fixtures.tiny), none, 1)
+  samples = play(fixtures.tiny(), none, 1)
   expect samples.map(sample => sample.price) == [100, 90, 90, 90, 90]
   expect samples.all(sample => sample.state == :open)
 }
 
 test "a pause holds the sale until the auction" {
-  samples = play(scenario.parse(fixtures.tiny), Rule { band_percent: 5, pause_ticks: 2 }, 1)
+  samples = play(fixtures.tiny(), Rule { band_percent: 5, pause_ticks: 2 }, 1)
   expect samples.map(sample => sample.state) == [:open, :pausing, :paused, :open, :open]
   expect samples.map(sample => sample.low) == [100, 100, 100, 90, 90]
   expect samples.map(sample => sample.unsold) == [10, 10, 10, 0, 0]
@@ -16,7 +16,7 @@ test "a pause holds the sale until the auction" {
 }
 
 test "a rule changes nothing before its first pause, and never the fair value" {
-  example = Scenario { ..scenario.parse(scenario.example), ticks: 300 }
+  example = Scenario { ..fixtures.example(), ticks: 300 }
   run = each(1..=3)
   free = play(example, none, run)
   ruled = play(example, Rule { band_percent: 2, pause_ticks: 10 }, run)
@@ -46,7 +46,7 @@ test "after the first tick, a moving band is centered on the price at which it e
 }
 
 test "the quiet day is the day of the sale until that begins, and has nothing to sell" {
-  busy = scenario.parse(fixtures.busy)
+  busy = fixtures.busy()
   rule = busy.rule_named(each("none", "instant", "moving"))
   sale = play(busy, rule, 1).map(sample => Sample { ..sample, unsold: 0 })
   quiet = play(busy.quiet_day(), rule, 1)
@@ -55,17 +55,17 @@ test "the quiet day is the day of the sale until that begins, and has nothing to
 }
 
 test "the chances in a pause change nothing with no pause, or with pauses of one tick" (run: u8) {
-  busy = scenario.parse(fixtures.busy)
+  busy = fixtures.busy()
   rule = busy.rule_named(each("none", "instant"))
-  expect play(scenario.parse(fixtures.announced()), rule, run) == play(busy, rule, run)
+  expect play(fixtures.announced(), rule, run) == play(busy, rule, run)
 }
 
 test "under a longer pause, they change nothing until its second tick" {
-  busy = scenario.parse(fixtures.busy)
+  busy = fixtures.busy()
   rule = busy.rule_named("long")
   run = each(1..=3)
   plain = play(busy, rule, run)
-  announced = play(scenario.parse(fixtures.announced()), rule, run)
+  announced = play(fixtures.announced(), rule, run)
   second = plain.find_where(sample => sample.state == :paused) else panic("it never paused")
   expect announced[..second] == plain[..second] and announced != plain
 }

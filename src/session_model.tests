@@ -100,7 +100,7 @@ fn Script.play(self, scenario: Scenario, rule: Rule?) -> List<Sample> {
 }
 
 test "every rule plays the same script, during its pauses and after them" (seed: Int, run: u8) {
-  busy = Scenario { ..scenario.parse(each(fixtures.busy, fixtures.announced())), seed }
+  busy = Scenario { ..each(fixtures.busy(), fixtures.announced()), seed }
   script = script_of(busy, run)
   expect session.play(busy, none, run) == script.play(busy, none)
   for named in busy.rules {
@@ -111,7 +111,7 @@ test "every rule plays the same script, during its pauses and after them" (seed:
 
 // Without this, the test above could pass by never meeting a pause.
 test "under each of those rules, the market pauses, reopens and pauses again" {
-  busy = scenario.parse(each(fixtures.busy, fixtures.announced()))
+  busy = each(fixtures.busy(), fixtures.announced())
   samples = session.play(busy, busy.rule_named(each("instant", "long", "moving")), each(1..=3))
   expect samples.count(sample => sample.state == :pausing) >= 2
 }

@@ -4,7 +4,7 @@ import ./fixtures
 import ./helpers { sample_at }
 import ./measures { Pauses }
 import ./orders { Price }
-import ./scenario { Scenario }
+import ./scenario { News, Scenario }
 
 const crash = Measures {
   price_error: 0.02,
@@ -165,25 +165,26 @@ test "a larger fall to the same low is a later one, if it began just over a tent
 const bad_news: Str = embed "../scenarios/bad-news.json"
 
 // The verdict on "wide, long" if the news is this, and the sale still begins at tick 150.
-fn verdict_after(news: Str) -> Verdict {
-  written = scenario.parse(bad_news.replace(`"tick": 150, "change_percent": -15`, news))
+fn verdict_after(news: News) -> Verdict {
+  var written = scenario.parse(bad_news)
+  written.fair_value.news = [news]
   found =
     comparison.compare(Scenario { ..written, runs: 20, ticks: 400, rules: [written.rules[3]] })
   judge(found.baseline.runs, found.ruled[0].runs)
 }
 
 test "a rule that puts off an earlier fall until the sale has postponed it" {
-  expect verdict_after(`"tick": 100, "change_percent": -15`) == :postpones
+  expect verdict_after(News { tick: 100, change_percent: -15 }) == :postpones
 }
 
 test "a rule that puts off an earlier rise until the sale hasn't calmed anything" {
-  expect verdict_after(`"tick": 70, "change_percent": 15`) == :unclear
+  expect verdict_after(News { tick: 70, change_percent: 15 }) == :unclear
 }
 
 // A session that pauses at the price `start`, and then drops to `low` as the sale begins.
 fn measure_drop(start: Price, low: Price) -> Measures {
   samples = [sample_at(start, start, :pausing), sample_at(low, low)]
-  measures.measure(scenario.parse(fixtures.tiny), samples)
+  measures.measure(fixtures.tiny(), samples)
 }
 
 type Start = Int where 80 <= it <= 120

@@ -1,13 +1,12 @@
 // Whole reports, on scenarios where the fall isn't simply the sale's.
-import format
-import ./band { Rule }
+import ./fixtures { named_rule }
 import ./helpers { ranking_on, report_on }
-import ./scenario { FairValue, NamedRule, News, Scenario }
+import ./scenario { FairValue, News, Scenario }
 import ./traders { Seller }
 
 // The example, with this fair value and just these of its rules.
 fn example_with(fair_value: FairValue, rule_names: [Str]) -> Scenario {
-  example = scenario.parse(scenario.example)
+  example = fixtures.example()
   rules = example.rules.filter(named => rule_names.has(named.name))
   Scenario { ..example, fair_value, rules }
 }
@@ -364,10 +363,8 @@ const long_pause_report = """
   """
 
 test "a rule that doubles the price error is mixed, even in two runs" {
-  rule = format.Flat { value: Rule { band_percent: 2, pause_ticks: 200 } }
-  rules = [NamedRule { name: "long", rule }]
-  expect report_on(Scenario { ..scenario.parse(scenario.example), seed: 30, runs: 2, rules })
-    == long_pause_report
+  rules = [named_rule("long", 2, 200)]
+  expect report_on(Scenario { ..fixtures.example(), seed: 30, runs: 2, rules }) == long_pause_report
 }
 
 const stuck_sale_ranking = """
@@ -384,7 +381,8 @@ const stuck_sale_ranking = """
   """
 
 test "rank says so if the sale mostly never happens" {
-  wary = scenario.parse(scenario.example.replace(`"margin_percent": 1.5`, `"margin_percent": 4`))
+  var wary = fixtures.example()
+  wary.value_buyers[0].behavior.value.margin_percent = 4
   rules = wary.rules.filter(named => named.name == "wide, long")
   expect ranking_on(Scenario { ..wary, runs: 41, market_makers: [], trend_followers: [], rules })
     == stuck_sale_ranking

@@ -1,6 +1,6 @@
-import ./fixtures
+import ./fixtures { example }
 import ./measures { mean }
-import ./scenario { FairValue, News }
+import ./scenario { Chance, FairValue, News }
 
 fn fair_values(scenario: Scenario, run: Int) -> List<F64> {
   var world = World(scenario, run), values = List<F64>()
@@ -11,8 +11,6 @@ fn fair_values(scenario: Scenario, run: Int) -> List<F64> {
 
   values
 }
-
-fn example() -> Scenario { scenario.parse(scenario.example) }
 
 fn with_only_news(news: [News]) -> Scenario {
   Scenario { ..example(), fair_value: FairValue { volatility_percent: 0, news } }
@@ -117,7 +115,7 @@ test "the fair value's steps have no drift, and the volatility as their standard
 }
 
 test "the quiet day has the same traders, turns, luck and random steps" (seed: Int, run: u16) {
-  busy = Scenario { ..scenario.parse(each(fixtures.busy, fixtures.announced())), seed }
+  busy = Scenario { ..each(fixtures.busy(), fixtures.announced()), seed }
   var sale = World(busy, run), quiet = World(busy.quiet_day(), run)
   expect quiet.traders[1..] == sale.traders[1..]
   expect quiet.traders[seller_id].opening_account == Account { cash: 0, shares: 0 }
@@ -135,16 +133,18 @@ test "the quiet day has the same traders, turns, luck and random steps" (seed: I
 }
 
 // The busy market, with these chances for its five value buyers, who are traders 8 to 12.
-fn with_buyers_at(open: Str, paused: Str) -> Scenario {
-  chances = "\"active_percent\": {open}, \"paused_active_percent\": {paused}"
-  scenario.parse(fixtures.busy.replace(`"active_percent": 30`, chances))
+fn with_buyers_at(open: Chance, paused: Chance) -> Scenario {
+  var chosen = fixtures.busy()
+  chosen.value_buyers[0].group.value.active_percent = open
+  chosen.value_buyers[0].group.value.paused_active_percent = paused
+  chosen
 }
 
 fn is_buyer(draw: Draw) -> Bool { draw.trader >= 8 }
 
 test "in a pause, a trader at 0 gets no turn, and one at 100 gets exactly one" (seed: Int) {
-  (paused, expected) = each(("0", 0), ("100", 1))
-  chosen = Scenario { ..with_buyers_at(each("0", "0.01", "30", "99.99", "100"), paused), seed }
+  (paused, expected) = each((Chance(0), 0), (Chance(100), 1))
+  chosen = Scenario { ..with_buyers_at(each(0, 0.01, 30, 99.99, 100), paused), seed }
   for draws in draws_of(chosen, 20, begins_paused: true) {
     expect Set.of(draws.map(draw => draw.trader)).size == draws.size
     expect draws.count(is_buyer) == 5 * expected
@@ -153,24 +153,24 @@ test "in a pause, a trader at 0 gets no turn, and one at 100 gets exactly one" (
 }
 
 test "in a pause, each trader gets its share of turns, whether that's more or fewer" {
-  (paused, expected) = each(("5", 200), ("30", 1200), ("75", 3000))
-  draws = draws_of(with_buyers_at("30", paused), 4000, begins_paused: true).flat_map(all => all)
+  (paused, expected) = each((Chance(5), 200), (Chance(30), 1200), (Chance(75), 3000))
+  draws = draws_of(with_buyers_at(30, paused), 4000, begins_paused: true).flat_map(all => all)
   for buyer in 8..=12 {
     expect (draws.count(draw => draw.trader == buyer) - expected).abs() < 80
   }
 }
 
 test "the field changes no open tick, and a pause changes nothing without it" (seed: Int) {
-  plain = Scenario { ..scenario.parse(fixtures.busy), seed }
-  announced = Scenario { ..scenario.parse(fixtures.announced()), seed }
+  plain = Scenario { ..fixtures.busy(), seed }
+  announced = Scenario { ..fixtures.announced(), seed }
   usual = draws_of(plain, 20, begins_paused: false)
   expect draws_of(announced, 20, begins_paused: false) == usual
   expect draws_of(plain, 20, begins_paused: true) == usual
-  expect draws_of(Scenario { ..with_buyers_at("30", "30"), seed }, 20, begins_paused: true) == usual
+  expect draws_of(Scenario { ..with_buyers_at(30, 30), seed }, 20, begins_paused: true) == usual
 }
 
 test "the turns that come open or paused keep their luck and their order" (seed: Int) {
-  var world = World(Scenario { ..scenario.parse(fixtures.announced()), seed }, 1)
+  var world = World(Scenario { ..fixtures.announced(), seed }, 1)
   for tick in 0..20 {
     turns = world.advance(tick)
     open = turns.in_order(begins_paused: false)
@@ -184,13 +184,12 @@ test "the turns that come open or paused keep their luck and their order" (seed:
 
 test "the turns that a pause adds come in any order among the rest, with any luck" {
   // The seller and one market maker always have a turn, and two value buyers join them.
-  four = fixtures.busy
-    .replace(`"count": 3,`, `"count": 1,`)
-    .replace(`"count": 4,`, `"count": 0,`)
-    .replace(`"count": 5,`, `"count": 2,`)
-    .replace(`"active_percent": 60`, `"active_percent": 100`)
-    .replace(`"active_percent": 30`, `"active_percent": 0, "paused_active_percent": 100`)
-  ticks = draws_of(scenario.parse(four), 12_000, begins_paused: true)
+  var four = with_buyers_at(open: 0, paused: 100)
+  four.value_buyers[0].group.value.count = 2
+  four.market_makers[0].group.value.count = 1
+  four.market_makers[0].group.value.active_percent = 100
+  four.trend_followers[0].group.value.count = 0
+  ticks = draws_of(four, 12_000, begins_paused: true)
   orders = ticks.group_by(draws => draws.map(draw => draw.trader))
   expect orders.size == 24 and orders.all((_, alike) => 420 < alike.size < 580)
 

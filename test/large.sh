@@ -1,19 +1,20 @@
 #!/bin/sh
 # Runs the built program, $PROGRAM, on a crowded market and on a long session.
 set -e
+. "$(dirname "$0")/helpers"
 
 # This has ten times the example's traders.
-"$PROGRAM" example | sed 's/\("count": [0-9]*\)/\10/' > crowded.json
+"$PROGRAM" example | change_field count '\([0-9]*\)' '\10' > crowded.json
 "$PROGRAM" compare crowded.json --runs 2 > report
 grep -q '^Against the same runs' report
 
 # Ten times the sale makes it pause, and then every one of them acts in every tick.
-sed -e 's/"active_percent"/"paused_active_percent": 100, &/' \
-  -e 's/"shares": 20000/&0/' -e 's/"shares_per_tick": 400/&0/' crowded.json > announced.json
+change_field active_percent '\([0-9]*\)' '\1, "paused_active_percent": 100' < crowded.json |
+  change_field shares 20000 200000 | change_field shares_per_tick 400 4000 > announced.json
 timeout 60 "$PROGRAM" replay announced.json --rule 'tight, long' > announced.csv
 grep -q ',paused,' announced.csv
 
-"$PROGRAM" example | sed 's/"ticks": 600/"ticks": 200000/' > long.json
+"$PROGRAM" example | change_field ticks 600 200000 > long.json
 "$PROGRAM" replay long.json --rule moving > long.csv
 [ "$(wc -l < long.csv)" -eq 200001 ]
 

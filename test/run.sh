@@ -1,6 +1,7 @@
 #!/bin/sh
 # Runs the built program, $PROGRAM, on the two scenarios at full size.
 set -e
+. "$(dirname "$0")/helpers"
 
 scenarios=$(dirname "$0")/../scenarios
 
@@ -13,7 +14,7 @@ expect_line() {
 expect_line crash '^tight, long  *calms'
 
 # It still does if the fair value drifts so much that the close is often paused.
-sed 's/"volatility_percent": 0.03/"volatility_percent": 0.3/' "$scenarios/flash-crash.json" |
+change_field volatility_percent 0.03 0.3 < "$scenarios/flash-crash.json" |
   "$PROGRAM" compare - > drift
 expect_line drift '^tight, long  *calms'
 
@@ -22,12 +23,12 @@ expect_line drift '^tight, long  *calms'
 expect_line news '^tight, long  *postpones'
 
 # The same goes for a fall that's over before the sale begins.
-sed 's/"tick": 150/"tick": 70/' "$scenarios/bad-news.json" | "$PROGRAM" compare - > early
+change_field tick 150 70 < "$scenarios/bad-news.json" | "$PROGRAM" compare - > early
 expect_line early '^none  *[0-9.]*%  16\.54% '
 expect_line early '^tight, long  *postpones'
 
 # A deeper, later drop hides what all five rules did for the sale, as README.md warns.
-sed 's/"news": \[\]/"news": [{"tick": 400, "change_percent": -30}]/' "$scenarios/flash-crash.json" |
+change_field news '\[\]' '[{"tick": 400, "change_percent": -30}]' < "$scenarios/flash-crash.json" |
   "$PROGRAM" compare - --runs 50 > late
 [ "$(grep -c '  postpones: the fall still comes' late)" -eq 5 ]
 
