@@ -1,7 +1,7 @@
 // Scenarios that many tests share. A test varies one by setting its fields.
 import format
 import ./band { BandPercent, Rule, Ticks }
-import ./scenario { NamedRule, Scenario }
+import ./scenario { FairValue, NamedRule, News, Scenario }
 
 pub fn example() -> Scenario { scenario.parse(scenario.example) }
 pub fn tiny() -> Scenario { scenario.parse(tiny_json) }
@@ -14,6 +14,16 @@ pub fn announced() -> Scenario {
   chosen.market_makers[0].group.value.paused_active_percent = 15
   chosen.value_buyers[0].group.value.paused_active_percent = 80
   chosen
+}
+
+// The example, with this fair value and just these of its rules.
+pub fn example_with(fair_value: FairValue, rule_names: [Str]) -> Scenario {
+  whole = example()
+  Scenario { ..whole, fair_value, rules: whole.rules.filter(named => rule_names.has(named.name)) }
+}
+
+pub fn after_news(news: [News], rule_names: [Str]) -> Scenario {
+  example_with(FairValue { volatility_percent: 0.03, news }, rule_names)
 }
 
 pub fn named_rule(

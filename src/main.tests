@@ -10,7 +10,7 @@ fn with_tool(scene: fn()) {
 }
 
 // Runs a command with this scenario on its standard input.
-fn expect_output(chosen: Scenario, command: Str, stdout: Str) {
+pub fn expect_output(chosen: Scenario, command: Str, stdout: Str) {
   with_tool(() => {
     expect run_command(command, input: json.encode(chosen)) == CommandResult { stdout }
   })
@@ -519,81 +519,6 @@ test "with no pause, the report is the same whatever the chances in one" with sc
   announced.market_makers[0].group.value.paused_active_percent = 10
   announced.value_buyers[0].group.value.paused_active_percent = 37.25
   expect_output(each(plain, announced), "compare -", never_paused_report)
-}
-
-// The only buyer has the cash for nine of the ten shares.
-const short_buyer = `
-  {
-    "runs": 3, "ticks": 8, "opening_price": 1000,
-    "fair_value": {"volatility_percent": 0, "news": []},
-    "value_buyers": [{
-      "count": 1, "cash": 8100, "shares": 0, "active_percent": 100,
-      "order_shares": 10, "margin_percent": 10, "error_percent": 0
-    }],
-    "seller": {"shares": 10, "start_tick": 2, "shares_per_tick": 10, "reach_percent": 15},
-    "rules": [{"name": "three", "band_percent": 5, "pause_ticks": 3}]
-  }
-  `
-
-const short_buyer_report = """
-  Averages of 3 runs of 8 ticks, from seed 1.
-  The sale of 10 shares begins at tick 2.
-
-  rule   price error    fall  fall ticks  bid depth  thinnest  ask depth
-  none        10.00%  10.00%           0          0         0          1
-  three        7.50%  15.00%           3          0         0          6
-
-  rule   band / pause  pauses  repeats  ticks paused  unsold
-  none   -               0.00     0.00             0  10.00%
-  three  5% / 3          1.00     0.00             3  10.00%
-
-  Price from open to close, ▁ 850 to █ 1,000. Paused: = mostly, - at times.
-  fair value  ████████
-  none        ██▃▃▃▃▃▃
-  three       █████▁▁▁
-                ===
-
-  Against the same runs with no rule:
-  three  deepens: the price falls further
-
-  """
-
-test "a sale of which just nine tenths are sold gets no warning" with scenarios {
-  expect_output(scenario.parse(short_buyer), "compare -", short_buyer_report)
-}
-
-const every_warning_report = """
-  Averages of 3 runs of 8 ticks, from seed 1.
-  The sale of 10 shares begins at tick 2.
-  Under no rule, the seller sells only 8 of them.
-  Figures count from the bad news at tick 1.
-  The opening price is only 999, so rounding may distort the figures.
-
-  rule   price error    fall  fall ticks  bid depth  thinnest  ask depth
-  none         8.73%  10.91%           1          0         0          2
-  three        6.64%  15.02%           4          0         0          5
-
-  rule   band / pause  pauses  repeats  ticks paused  unsold
-  none   -               0.00     0.00             0  20.00%
-  three  5% / 3          1.00     0.00             3  20.00%
-
-  Price from open to close, ▁ 849 to █ 999. Paused: = mostly, - at times.
-  fair value  ████████
-  none        ██▃▃▃▃▃▃
-  three       █████▁▁▁
-                ===
-
-  Against the same runs with no rule:
-  three  deepens: the price falls further
-
-  """
-
-test "a heading with every warning has the one about the price last" with scenarios {
-  var chosen = scenario.parse(short_buyer)
-  chosen.opening_price = 999
-  chosen.fair_value.news = [News { tick: 1, change_percent: -1 }]
-  chosen.value_buyers[0].group.value.cash = 7200
-  expect_output(chosen, "compare -", every_warning_report)
 }
 
 test "a bad chance in a pause, or one on the seller, makes a bad scenario" with scenarios {

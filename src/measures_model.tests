@@ -1,6 +1,6 @@
 // Tries the figures and the verdicts on drawn sessions, against README.md's words.
 import ./fixtures
-import ./helpers { report_on, sample_at }
+import ./helpers { sample_at }
 import ./measures { Measures, mean }
 import ./scenario { FairValue, Jump, News, Scenario }
 import ./session { Sample }
@@ -10,7 +10,7 @@ import ./verdict
 // There are few prices, so that a low is often reached again, or equals the fair value.
 type Level = Int where 97 <= it <= 101
 type Halves = Int where 193 <= it <= 203
-type Tick = Int where 0 <= it <= 5
+pub type Tick = Int where 0 <= it <= 5
 type Wait = Int where 0 <= it <= 3
 
 // A price that holds for a few ticks, with the market in one state.
@@ -33,18 +33,18 @@ fn samples_of(stretches: [Stretch]) -> List<Sample> {
   samples
 }
 
-table Tone    | change_percent: Jump {
-  bad         | -1
-  barely_bad  | -0.01
-  neutral     | 0
-  barely_good | 0.01
-  good        | 1
+pub table Tone | change_percent: Jump {
+  bad          | -1
+  barely_bad   | -0.01
+  neutral      | 0
+  barely_good  | 0.01
+  good         | 1
 }
 
-data Item { tick: Tick, tone: Tone }
-data Schedule { sale_tick: Tick, items: List<Item> }
+pub data Item { tick: Tick, tone: Tone }
+pub data Schedule { sale_tick: Tick, items: List<Item> }
 
-fn Schedule.as_scenario(self) -> Scenario {
+pub fn Schedule.as_scenario(self) -> Scenario {
   tiny = fixtures.tiny()
   news = @items.map(item => News { tick: item.tick, change_percent: item.tone.change_percent })
   Scenario {
@@ -56,7 +56,7 @@ fn Schedule.as_scenario(self) -> Scenario {
 }
 
 // The first tick that has the sale or any bad news.
-fn Schedule.start(self) -> Int {
+pub fn Schedule.start(self) -> Int {
   for tick in 0..@sale_tick {
     if @items.any(item => item.tick == tick and item.tone is :bad | :barely_bad) { return tick }
   }
@@ -81,19 +81,6 @@ test "the figures leave out nothing from the first bad news or the sale on" (
   expect found.bid_depth == mean(counted, sample => F64(sample.bid_depth))
   expect found.ask_depth == mean(counted, sample => F64(sample.ask_depth))
   expect found.thinnest_bids == counted.map(sample => sample.bid_depth).min()
-}
-
-test "the heading says where the figures start, just when that's before the sale" (
-  schedule: Schedule,
-) {
-  chosen = schedule.as_scenario()
-  text = report_on(chosen)
-  moved = "Figures count from the bad news at tick {schedule.start()}."
-
-  // Enough news leaves the sale unfinished, and the heading says that first.
-  lines = text.lines().filter(line => not line.starts_with("Under no rule"))
-  coarse = "The opening price is only 100, so rounding may distort the figures."
-  expect lines[2] == if schedule.start() < schedule.sale_tick { moved } else { coarse }
 }
 
 fn is_over(fall: [Sample], repeat_within: Wait) -> Bool {

@@ -1,7 +1,6 @@
 import random
 import ./fixtures { named_rule }
 import ./helpers { ranking_on, report_on }
-import ./session
 import ./traders { Seller }
 
 const largest = "9223372036854775807"
@@ -134,74 +133,4 @@ test "shares that the seller never offers change no verdict and no pick" (
   larger = Seller { ..seller, shares: shares + unoffered }
   expect conclusions(Scenario { ..crash, seller: larger })
     == conclusions(Scenario { ..crash, seller })
-}
-
-// What follows the sale's line in a heading, if it's a warning about the sale.
-fn sale_warning(report: Str) -> Text? {
-  line = report.lines()[2]
-  if line.starts_with("Under no rule") { line } else { none }
-}
-
-fn warning_for(average: Int) -> Text {
-  "Under no rule, the seller sells only {average.with_commas()} of them."
-}
-
-type Sale = Int where 0 <= it <= 400
-type FewRuns = Int where 1 <= it <= 4
-
-test "both headings say what was sold, just when the replays show under nine tenths" (
-  seed: Int,
-  runs: FewRuns,
-  shares: Sale,
-) {
-  busy = fixtures.busy()
-  chosen = Scenario { ..busy, seed, runs, seller: Seller { ..busy.seller, shares } }
-  var sold = 0
-  for run in 1..=runs {
-    sold += shares - session.play(chosen, none, run)[chosen.ticks - 1].unsold
-  }
-
-  expected = if 10 * sold < 9 * shares * runs { warning_for(sold / runs) } else { none }
-  expect sale_warning(report_on(chosen)) == expected
-  expect sale_warning(ranking_on(chosen)) == expected
-}
-
-type Tenth = Int where 1 <= it <= 7_000_000_000_000_000
-
-test "one share short of nine tenths, in one run of many, is enough for the warning" (
-  tenth: Tenth,
-) {
-  tiny = fixtures.tiny()
-  chosen = Scenario {
-    ..tiny,
-    runs: 200,
-    rules: [],
-    seller: Seller { ..tiny.seller, shares: 10 * tenth },
-  }
-
-  var found = comparison.compare(chosen)
-  for edit run in found.baseline.runs { run.sold = 9 * tenth }
-  expect sale_warning(render(chosen, found)) is none
-
-  found.baseline.runs[0].sold -= 1
-  expect sale_warning(render(chosen, found)) == warning_for(9 * tenth - 1)
-}
-
-type Opening = Int where 1 <= it <= 2000
-
-test "both headings end with a warning just when the opening price is below 1000" (
-  drawn: Opening,
-  is_late: Bool,
-) {
-  // A late sale comes after the bad news, which gives the heading another line.
-  busy = fixtures.busy()
-  seller = Seller { ..busy.seller, start_tick: if is_late { 30 } else { 8 } }
-  for opening_price in [drawn, 999, 1000] {
-    chosen = Scenario { ..busy, runs: 1, opening_price, seller, rules: [] }
-    warning = "\nThe opening price is only {opening_price}, so rounding may distort the figures."
-    for text in [report_on(chosen), ranking_on(chosen)] {
-      expect text.cut_text("\n\n").0.ends_with(warning) == (opening_price < 1000)
-      expect text.contains("rounding") == (opening_price < 1000)
-    }
-  }
 }

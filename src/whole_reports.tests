@@ -1,19 +1,8 @@
 // Whole reports, on scenarios where the fall isn't simply the sale's.
-import ./fixtures { named_rule }
+import ./fixtures { after_news, example_with, named_rule }
 import ./helpers { ranking_on, report_on }
 import ./scenario { FairValue, News, Scenario }
 import ./traders { Seller }
-
-// The example, with this fair value and just these of its rules.
-fn example_with(fair_value: FairValue, rule_names: [Str]) -> Scenario {
-  example = fixtures.example()
-  rules = example.rules.filter(named => rule_names.has(named.name))
-  Scenario { ..example, fair_value, rules }
-}
-
-fn after_news(news: [News], rule_names: [Str]) -> Scenario {
-  example_with(FairValue { volatility_percent: 0.03, news }, rule_names)
-}
 
 const drift_report = """
   Averages of 21 runs of 600 ticks, from seed 1.
@@ -365,44 +354,4 @@ const long_pause_report = """
 test "a rule that doubles the price error is mixed, even in two runs" {
   rules = [named_rule("long", 2, 200)]
   expect report_on(Scenario { ..fixtures.example(), seed: 30, runs: 2, rules }) == long_pause_report
-}
-
-const stuck_sale_ranking = """
-  Averages of 41 runs of 600 ticks, from seed 1.
-  The sale of 20,000 shares begins at tick 150.
-  Under no rule, the seller sells only 1,951 of them.
-
-  rule        band / pause   fall  bad fall  price error  ticks paused  needless  verdict          standing
-  none        -             3.91%    39.48%        1.97%          0.00      0.00  -                -
-  wide, long  7% / 40       1.36%    13.93%        0.70%          7.54      0.00  no clear effect  -
-
-  No rule calms the market within the limits.
-
-  """
-
-test "rank says so if the sale mostly never happens" {
-  var wary = fixtures.example()
-  wary.value_buyers[0].behavior.value.margin_percent = 4
-  rules = wary.rules.filter(named => named.name == "wide, long")
-  expect ranking_on(Scenario { ..wary, runs: 41, market_makers: [], trend_followers: [], rules })
-    == stuck_sale_ranking
-}
-
-const dollar_ranking = """
-  Averages of 7 runs of 600 ticks, from seed 1.
-  The sale of 20,000 shares begins at tick 150.
-  Under no rule, the seller sells only 14,177 of them.
-  The opening price is only 40, so rounding may distort the figures.
-
-  rule         band / pause   fall  bad fall  price error  ticks paused  needless  verdict       standing
-  none         -             0.00%     0.00%        0.27%          0.00      0.00  -             -
-  tight, long  2% / 40       0.00%     0.00%        0.27%          0.00      0.00  never pauses  -
-
-  No rule calms the market within the limits.
-
-  """
-
-test "rank warns of a price in dollars" {
-  chosen = Scenario { ..after_news([], ["tight, long"]), runs: 7, opening_price: 40 }
-  expect ranking_on(chosen) == dollar_ranking
 }
