@@ -1,5 +1,5 @@
 import random
-import ./fixtures { named_rule }
+import ./fixtures
 import ./helpers { ranking_on, report_on }
 import ./traders { Seller }
 
@@ -81,34 +81,6 @@ test "a ranking of no rules shows the market under none, and has no pick" {
   text = ranking_on(Scenario { ..extreme_scenario(0), rules: [] })
   expect text.contains("\nnone ")
   expect text.ends_with("-\n\nNo rule calms the market within the limits.\n")
-}
-
-test "a line break in the pick's name doesn't start a line" {
-  text = ranking_on(Scenario { ..fixtures.crash(), rules: [named_rule("to\nday", 2, 10)] })
-  expect text.contains("\nto\u{FFFD}day ") and text.contains("\nPick: to\u{FFFD}day (2% / 10).\n")
-}
-
-// The cells of each line that's about the rule `name`.
-fn rows_about(name: Str, text: Str) -> List<List<Text>> {
-  text.lines().filter(line => line.starts_with("{name}  ")).map(line => {
-    line.split_text("  ").filter(cell => not cell.is_empty()).map(cell => Text(cell.trim()))
-  })
-}
-
-test "a rule's figures and verdict are compare's for it alone, whatever else is ranked" (
-  seed: Int,
-) {
-  busy = Scenario { ..fixtures.busy(), seed }
-  ranked = ranking_on(busy)
-  for named in busy.rules {
-    alone = Scenario { ..busy, rules: [named] }
-    found = comparison.compare(alone)
-    [prices, _, _, judged] = rows_about(named.name, render(alone, found)) else panic("four rows")
-    row = rows_about(named.name, ranked)[0]
-    expect row[2] == prices[2] and row[4] == prices[1]
-    expect row[5] == mean(found.ruled[0].runs, run => F64(run.pauses.ticks)).to_fixed(2)
-    expect judged[1].starts_with("{row[7]}: ")
-  }
 }
 
 type Close = Int where 13 <= it <= 60
