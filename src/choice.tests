@@ -44,7 +44,7 @@ test "equal costs go to the smaller fall, and then to the first listed" {
   expect board_of([calming(0.25, 3), calming(0.25, 3)]).standings() == [:pick, :option]
 }
 
-// The ticket's words, with every pair of rules compared.
+// The standings as README.md gives them, with every pair of rules compared.
 fn plain_standings(board: Scoreboard) -> List<Standing> {
   scores = board.scores
   eligible = List.filled_by(scores.size, at => at).filter(at => {

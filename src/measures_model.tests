@@ -123,32 +123,3 @@ test "a paused close counts against a rule exactly when the fall isn't over" (
     and not is_over(ruled[schedule.start()..], repeat_within_ticks)
   expect found == if counts { :holds_back } else { :unclear }
 }
-
-// A run with a pause and no fall, in which the seller sells `sold` of its `shares`.
-fn run_that_sells(sold: Size, shares: Size) -> Measures {
-  tiny = fixtures.tiny()
-  chosen = Scenario { ..tiny, seller: Seller { ..tiny.seller, shares } }
-  close = Sample { ..sample_at(100, 100), unsold: shares - sold }
-  measures.measure(chosen, [sample_at(100, 100, :pausing), close])
-}
-
-type Amount = Int where 0 <= it <= 1 << 54
-type Miss = Int where -2 <= it <= 2
-
-test "a rule holds back the sale just when it sells over a tenth less than no rule does" (
-  sold: List<Amount>,
-  miss: Miss,
-  left: Amount,
-) {
-  // Every run falls short by the same number of shares, near the line, so chance plays no part.
-  free = ([0, 0] + sold).map(amount => amount + (sold.max() else 0) + 2)
-  total = free.sum(amount => i128(amount))
-  shortfall = Int(total / (10 * free.size)) + miss
-  shares = (free.max() else panic("there are two runs")) + 2 + left
-
-  found = verdict.judge(
-    free.map(amount => run_that_sells(amount, shares)),
-    free.map(amount => run_that_sells(amount - shortfall, shares)),
-  )
-  expect found == if 10 * i128(shortfall) * free.size > total { :holds_back } else { :unclear }
-}

@@ -1,7 +1,7 @@
 import math
 import ./comparison
-import ./fixtures
-import ./helpers { sample_at }
+import ./fixtures { named_rule }
+import ./helpers { report_on, sample_at }
 import ./measures { Pauses }
 import ./orders { Price }
 import ./scenario { News, Scenario }
@@ -244,4 +244,32 @@ test "an error of exactly a tenth more still calms, and any error is more than n
   baseline = List.filled(2, Measures { ..crash, price_error: free })
   scattered = [0.0, 2.0 * ruled].map(price_error => Measures { ..paused, fall: 0.1, price_error })
   expect judge(baseline, scattered) == finding
+}
+
+const long_pause_report = """
+  Averages of 2 runs of 600 ticks, from seed 30.
+  The sale of 20,000 shares begins at tick 150.
+
+  rule  price error    fall  fall ticks  bid depth  thinnest  ask depth
+  none        1.33%  19.89%          52      4,198        25      4,678
+  long        2.86%   3.70%         121      7,837       545      6,190
+
+  rule  band / pause  pauses  repeats  ticks paused  unsold
+  none  -               0.00     0.00             0   0.00%
+  long  2% / 200        2.00     1.00           400   0.00%
+
+  Price from open to close, ▁ 8,219 to █ 10,123. Paused: = mostly, - at times.
+  fair value  ████████████████████████████████████████████████████████████
+  none        ████████████████▇▇▆▃▁▂██████████████████████████████████████
+  long        ████████████████▇▇▇▇▇▇▇▇▇▇▇▇▇▇▇▇▇▇▇▇▇▇▇▇▇▇▇▇▇▇▇▇▇▇▇▇▇▇▇▇▇███
+                               ========================================--
+
+  Against the same runs with no rule:
+  long  mixed: the price falls less, but is further from the fair value
+
+  """
+
+test "a rule that doubles the price error is mixed, even in two runs" {
+  rules = [named_rule("long", 2, 200)]
+  expect report_on(Scenario { ..fixtures.example(), seed: 30, runs: 2, rules }) == long_pause_report
 }

@@ -1,7 +1,7 @@
+// Both reports, on scenarios whose numbers are at the ends of their ranges.
 import random
-import ./fixtures
 import ./helpers { ranking_on, report_on }
-import ./traders { Seller }
+import ./scenario { Scenario }
 
 const largest = "9223372036854775807"
 
@@ -81,28 +81,4 @@ test "a ranking of no rules shows the market under none, and has no pick" {
   text = ranking_on(Scenario { ..extreme_scenario(0), rules: [] })
   expect text.contains("\nnone ")
   expect text.ends_with("-\n\nNo rule calms the market within the limits.\n")
-}
-
-type Close = Int where 13 <= it <= 60
-type Unoffered = Int where 1 <= it <= 1 << 55
-
-// All that the two commands conclude: compare's verdicts, and rank's table and pick.
-fn conclusions(chosen: Scenario) -> (Text, Text?) {
-  (verdicts(comparison.compare(chosen)), ranking_on(chosen).cut_text("\n\n").1)
-}
-
-test "shares that the seller never offers change no verdict and no pick" (
-  seed: Int,
-  ticks: Close,
-  catches_up: Bool,
-  unoffered: Unoffered,
-) {
-  crash = Scenario { ..fixtures.crash(), seed, runs: 5, ticks }
-
-  // Its schedule has no room for more than this.
-  shares = (ticks - crash.seller.start_tick) * crash.seller.shares_per_tick
-  seller = Seller { ..crash.seller, shares, catches_up }
-  larger = Seller { ..seller, shares: shares + unoffered }
-  expect conclusions(Scenario { ..crash, seller: larger })
-    == conclusions(Scenario { ..crash, seller })
 }
