@@ -2,8 +2,9 @@
 // on a simulated machine, and so do those in other files that use the helpers here.
 import json
 import server/scenarios { CommandResult, run_command, start_command }
-import ./fixtures
+import ./fixtures { named_rule }
 import ./helpers { with_field }
+import ./scenario { News }
 
 pub fn with_tool(scene: fn()) {
   scenarios.run(main, autostart: false, files: [("tiny.json", fixtures.tiny_json)], scene)
@@ -107,6 +108,55 @@ test "replay plays the seed and the run that it's asked for" with scenarios {
   })
 }
 
+const moving_timeline = """
+  tick,fair_value,price,low,state,bid_depth,ask_depth,unsold
+  0,10005.49,10000,10000,open,120,190,2000
+  1,9992.90,10000,10000,open,120,190,2000
+  2,10003.52,10000,10000,open,120,190,2000
+  3,9994.24,10000,10000,open,120,190,2000
+  4,9997.67,10000,10000,open,260,330,2000
+  5,10010.40,10000,10000,open,260,470,2000
+  6,10026.89,10000,10000,open,260,470,2000
+  7,10032.97,10000,10000,open,260,540,2000
+  8,10045.29,10016,10000,open,330,400,2000
+  9,10047.54,10016,10016,open,330,400,2000
+  10,10054.29,10016,10016,open,470,480,2000
+  11,10047.46,10016,10016,open,540,620,2000
+  12,10055.85,9931,9931,open,630,480,1800
+  13,10062.10,9948,9901,open,500,480,1600
+  14,10065.22,9860,9860,pausing,640,350,1450
+  15,10050.20,9860,9860,paused,920,550,1450
+  16,10049.95,9860,9860,paused,1240,810,1450
+  17,10046.67,9860,9860,paused,1310,1020,1450
+  18,10051.48,9822,9822,open,600,260,600
+  19,10052.01,9780,9780,open,400,120,400
+  20,10039.05,9887,9779,open,380,510,200
+  21,10049.25,9737,9737,open,180,90,0
+  22,10056.26,9890,9737,open,350,530,0
+  23,10053.69,9936,9890,pausing,310,700,0
+  24,10045.66,9936,9936,paused,680,880,0
+  25,10052.05,9936,9936,paused,950,880,0
+  26,10031.02,9936,9936,paused,1060,810,0
+  27,10040.51,10014,9936,open,470,920,0
+  28,10026.50,10014,10014,open,470,920,0
+  29,10018.52,10014,10014,open,470,920,0
+  30,10020.26,10014,10014,open,510,1000,0
+  31,10019.90,9995,9995,open,540,750,0
+  32,10036.47,9995,9995,open,520,750,0
+  33,10033.32,9995,9995,open,560,750,0
+  34,10050.17,9995,9995,open,700,750,0
+  35,10042.99,10007,9995,open,590,710,0
+
+  """
+
+test "replay prints a chosen seed and run of a market with every kind of trader" with scenarios {
+  rules = [named_rule("moving", 1.5, 4, window_ticks: 6)]
+  var chosen = Scenario { ..fixtures.crash(), ticks: 36, rules }
+  chosen.market_makers[0].group.value.paused_active_percent = 20
+  chosen.value_buyers[0].group.value.paused_active_percent = 35
+  expect_output(chosen, "replay - --rule moving --seed 7 --run 3", moving_timeline)
+}
+
 test "example prints a scenario" with scenarios {
   with_tool(() => {
     expect run_command("example") == CommandResult { stdout: scenario.example }
@@ -127,6 +177,25 @@ test "each failure has its message and its exit code" with scenarios {
     expect run_command("rank -", input: worthless) == run_command("compare -", input: worthless)
     expect run_command("replay tiny.json --rule x") == failure(2, `no rule is named "x"`)
     expect run_command("--help").stdout.contains("usage")
+  })
+}
+
+test "replay refuses a rule that the scenario doesn't have" with scenarios {
+  with_tool(() => {
+    expect run_command("replay - --rule tomorrow", input: json.encode(fixtures.crash()))
+      == failure(2, `no rule is named "tomorrow"`)
+  })
+}
+
+test "a failure names the tick at which the fair value at last left its range" with scenarios {
+  var doomed = fixtures.crash()
+  doomed.fair_value.news = [
+    News { tick: 30, change_percent: -99.99 },
+    News { tick: 40, change_percent: -90 },
+  ]
+  with_tool(() => {
+    expect run_command("compare -", input: json.encode(doomed))
+      == failure(1, "the fair value left the range of prices at tick 40")
   })
 }
 

@@ -189,9 +189,39 @@ test "a lucky pick fails on the next runs" with scenarios {
   expect_output(fixtures.crash(), "rank - --bands 2,5 --pauses 3 --seed 8 --runs 5", lucky_ranking)
 }
 
-test "a line break in the pick's name doesn't start a line" {
-  text = ranking_on(Scenario { ..fixtures.crash(), rules: [named_rule("to\nday", 2, 10)] })
-  expect text.contains("\nto\u{FFFD}day ") and text.contains("\nPick: to\u{FFFD}day (2% / 10).\n")
+const line_break_ranking = """
+  Averages of 7 runs of 90 ticks, from seed 1.
+  The sale of 2,000 shares begins at tick 12.
+
+  rule    band / pause   fall  bad fall  price error  ticks paused  needless  verdict  standing
+  none    -             9.00%    16.17%        0.90%          0.00      0.00  -        -
+  to\u{FFFD}day  2% / 10       4.10%     6.06%        0.97%         21.43      0.00  calms    pick
+
+  Pick: to\u{FFFD}day (2% / 10).
+  On runs 8 to 14 it holds: calms, fall 3.70%, ticks paused 22.86, needless 0.00.
+
+  """
+
+test "a line break in the pick's name doesn't start a line" with scenarios {
+  chosen = Scenario { ..fixtures.crash(), runs: 7, rules: [named_rule("to\nday", 2, 10)] }
+  expect_output(chosen, "rank -", line_break_ranking)
+}
+
+const single_run_ranking = """
+  Averages of 1 run of 90 ticks, from seed 1.
+  The sale of 2,000 shares begins at tick 12.
+
+  rule   band / pause   fall  bad fall  price error  ticks paused  needless  verdict       standing
+  none   -             4.42%     4.42%        0.50%          0.00      0.00  -             -
+  today  2% / 10       3.36%     3.36%        0.94%         20.00      0.00  too few runs  -
+  grid   5% / 3        4.42%     4.42%        0.50%          0.00      0.00  never pauses  -
+
+  No rule calms the market within the limits.
+
+  """
+
+test "a single run is ranked, but gives no pick" with scenarios {
+  expect_output(fixtures.crash(), "rank - --runs 1 --bands 5 --pauses 3", single_run_ranking)
 }
 
 // The cells of each line that's about the rule `name`.
