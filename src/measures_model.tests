@@ -121,5 +121,5 @@ test "a paused close counts against a rule exactly when the fall isn't over" (
   // The two sessions differ only in their pauses, so nothing else can tell them apart.
   counts = ruled[ruled.size - 1].state != :open
     and not is_over(ruled[schedule.start()..], repeat_within_ticks)
-  expect found == if counts { :holds_back } else { :unclear }
+  expect found == if counts { :postpones_past_close } else { :unclear }
 }

@@ -33,7 +33,7 @@ test "a pick fails if only its needless passes the limit in the next runs, and s
 test "a pick fails if its price error is over a tenth more in the next runs" {
   // There it's 0.93%, against 0.83% under no rule, which is within the confidence interval.
   pick = rank(Scenario { ..tight(), seed: 1 }, Limits {}).pick else panic("it calms")
-  expect pick.retrial.verdict == :misprices and not pick.holds
+  expect pick.retrial.verdict == :mixed and not pick.holds
 }
 
 test "the quiet day goes by its own pauses" {

@@ -136,5 +136,6 @@ test "a rule holds back the sale just when it sells over a tenth less than no ru
     free.map(amount => run_that_sells(amount, shares)),
     free.map(amount => run_that_sells(amount - shortfall, shares)),
   )
-  expect found == if 10 * i128(shortfall) * free.size > total { :holds_back } else { :unclear }
+  expect found
+    == if 10 * i128(shortfall) * free.size > total { :postpones_past_close } else { :unclear }
 }

@@ -2,15 +2,17 @@
 // the same run under no rule.
 import ./measures { Measures, mean, total_sold }
 
-pub table Verdict | label: Str        | meaning: Str {
-  never_pauses    | "never pauses"    | "no price left its band"
-  too_few_runs    | "too few runs"    | "one run can't tell a rule's effect from chance"
-  deepens         | "deepens"         | "the price falls further"
-  holds_back      | "postpones"       | "the close more often finds the market paused, or the sale unfinished"
-  calms           | "calms"           | "the price falls less, and is no further from the fair value"
-  postpones       | "postpones"       | "the fall still comes, only later"
-  misprices       | "mixed"           | "the price falls less, but is further from the fair value"
-  unclear         | "no clear effect" | "the fall is neither clearly smaller nor clearly later"
+// A rule can postpone a fall in two ways, which share a label: until after the close, or just until
+// later in the session.
+pub table Verdict          | label: Str        | meaning: Str {
+  never_pauses             | "never pauses"    | "no price left its band"
+  too_few_runs             | "too few runs"    | "one run can't tell a rule's effect from chance"
+  deepens                  | "deepens"         | "the price falls further"
+  postpones_past_close     | "postpones"       | "the close more often finds the market paused, or the sale unfinished"
+  calms                    | "calms"           | "the price falls less, and is no further from the fair value"
+  postpones_within_session | "postpones"       | "the fall still comes, only later"
+  mixed                    | "mixed"           | "the price falls less, but is further from the fair value"
+  unclear                  | "no clear effect" | "the fall is neither clearly smaller nor clearly later"
 }
 
 pub type Change = lower | same | higher
@@ -19,10 +21,10 @@ pub fn judge(baseline: [Measures], ruled: [Measures]) -> Verdict {
   require baseline.size == ruled.size
 
   // However few or scattered the runs, "calms" and "mixed" agree with the average price errors.
-  claim if result is :calms | :misprices {
+  claim if result is :calms | :mixed {
     free = average_error(baseline)
     extra = average_error(ruled) - free
-    (result == :misprices) == (10.0 * extra > free)
+    (result == :mixed) == (10.0 * extra > free)
   }
 
   if ruled.all(run => run.pauses.count == 0) { return :never_pauses }
@@ -67,10 +69,10 @@ table weigh(
   is_later: Bool,
 ) -> Verdict {
   :higher | :higher | _    | _     | _     => :deepens
-  _       | _       | true | _     | _     => :holds_back
+  _       | _       | true | _     | _     => :postpones_past_close
   :lower  | :lower  | _    | false | _     => :calms
-  :lower  | :lower  | _    | true  | _     => :misprices
-  _       | _       | _    | _     | true  => :postpones
+  :lower  | :lower  | _    | true  | _     => :mixed
+  _       | _       | _    | _     | true  => :postpones_within_session
   _       | _       | _    | _     | false => :unclear
 }
 

@@ -31,19 +31,20 @@ test "each verdict" {
   expect verdict_if_always(paused) == :unclear
   expect verdict_if_always(Measures { ..paused, fall: 0.3 }) == :deepens
   expect verdict_if_always(Measures { ..paused, fall: 0.1, fall_ticks: 200 }) == :calms
-  expect verdict_if_always(Measures { ..paused, fall_ticks: 200 }) == :postpones
-  expect verdict_if_always(Measures { ..paused, fall: 0.1, price_error: 0.05 }) == :misprices
+  expect verdict_if_always(Measures { ..paused, fall_ticks: 200 }) == :postpones_within_session
+  expect verdict_if_always(Measures { ..paused, fall: 0.1, price_error: 0.05 }) == :mixed
 }
 
 test "a rule that stops the fall by staying shut has only postponed it" {
-  expect verdict_if_always(Measures { ..paused, fall: 0.0, sold: 500 }) == :holds_back
-  expect verdict_if_always(Measures { ..paused, fall: 0.0, closed_paused: true }) == :holds_back
+  expect verdict_if_always(Measures { ..paused, fall: 0.0, sold: 500 }) == :postpones_past_close
+  expect verdict_if_always(Measures { ..paused, fall: 0.0, closed_paused: true })
+    == :postpones_past_close
 }
 
 test "once the fall is over, a paused close doesn't count, but unsold shares do" {
   over = Measures { ..paused, fall: 0.1, closed_paused: true, is_fall_over: true }
   expect verdict_if_always(over) == :calms
-  expect verdict_if_always(Measures { ..over, sold: 500 }) == :holds_back
+  expect verdict_if_always(Measures { ..over, sold: 500 }) == :postpones_past_close
 }
 
 test "a small change doesn't count, however steady" {
@@ -59,7 +60,7 @@ test "a large change counts only once there are runs enough to rule out chance" 
 test "a shortfall in the sale counts only once there are runs enough to rule out chance" {
   runs = [500, 1000].map(sold => Measures { ..paused, sold })
   expect verdict_of(runs + runs) == :unclear
-  expect verdict_of(List.filled_by(20, run => runs[run % 2])) == :holds_back
+  expect verdict_of(List.filled_by(20, run => runs[run % 2])) == :postpones_past_close
 }
 
 // The chance that Student's t is within `t` of zero. As a function of the angle whose tangent is
@@ -110,11 +111,11 @@ test "each figure's change counts from just past a tenth" {
   expect verdict_if_always(Measures { ..paused, fall: 0.1799 }) == :calms
   expect verdict_if_always(Measures { ..paused, fall: 0.2201 }) == :deepens
   expect verdict_if_always(Measures { ..paused, fall_ticks: 55 }) == :unclear
-  expect verdict_if_always(Measures { ..paused, fall_ticks: 56 }) == :postpones
+  expect verdict_if_always(Measures { ..paused, fall_ticks: 56 }) == :postpones_within_session
   expect verdict_if_always(Measures { ..paused, fall: 0.1, price_error: 0.0219 }) == :calms
-  expect verdict_if_always(Measures { ..paused, fall: 0.1, price_error: 0.0221 }) == :misprices
+  expect verdict_if_always(Measures { ..paused, fall: 0.1, price_error: 0.0221 }) == :mixed
   expect verdict_if_always(Measures { ..paused, sold: each(901, 900) }) == :unclear
-  expect verdict_if_always(Measures { ..paused, sold: 899 }) == :holds_back
+  expect verdict_if_always(Measures { ..paused, sold: 899 }) == :postpones_past_close
 }
 
 fn verdict_if_shut_in(count: Int) -> Verdict {
@@ -122,14 +123,14 @@ fn verdict_if_shut_in(count: Int) -> Verdict {
 }
 
 test "a paused close counts if it's in more than a tenth of the runs" {
-  expect verdict_if_shut_in(10) == :unclear and verdict_if_shut_in(11) == :holds_back
+  expect verdict_if_shut_in(10) == :unclear and verdict_if_shut_in(11) == :postpones_past_close
 }
 
 test "the first verdict that fits applies" {
   slow = Measures { ..paused, fall_ticks: 200 }
   expect verdict_if_always(Measures { ..slow, fall: 0.3, sold: 500 }) == :deepens
-  expect verdict_if_always(Measures { ..slow, sold: 500 }) == :holds_back
-  expect verdict_if_always(Measures { ..slow, fall: 0.1, price_error: 0.05 }) == :misprices
+  expect verdict_if_always(Measures { ..slow, sold: 500 }) == :postpones_past_close
+  expect verdict_if_always(Measures { ..slow, fall: 0.1, price_error: 0.05 }) == :mixed
   expect verdict_if_always(Measures { ..paused, fall_ticks: 10, price_error: 0.0 }) == :unclear
 }
 
@@ -151,14 +152,14 @@ fn verdict_if_from(start: Price, low: Price) -> Verdict {
 }
 
 test "a larger or a smaller fall has to differ by just over a tenth from the higher start too" {
-  expect verdict_if_from(1100, low: 771) == :postpones
+  expect verdict_if_from(1100, low: 771) == :postpones_within_session
   expect verdict_if_from(1100, low: 769) == :deepens
   expect verdict_if_from(900, low: 819) == :unclear and verdict_if_from(900, low: 821) == :calms
 }
 
 test "a larger fall to the same low is a later one, if it began just over a tenth higher" {
   expect verdict_if_from(1019, low: 790) == :unclear
-  expect verdict_if_from(1021, low: 790) == :postpones
+  expect verdict_if_from(1021, low: 790) == :postpones_within_session
   expect verdict_if_from(1100, low: 880) == :unclear
 }
 
@@ -174,7 +175,7 @@ fn verdict_after(news: News) -> Verdict {
 }
 
 test "a rule that puts off an earlier fall until the sale has postponed it" {
-  expect verdict_after(News { tick: 100, change_percent: -15 }) == :postpones
+  expect verdict_after(News { tick: 100, change_percent: -15 }) == :postpones_within_session
 }
 
 test "a rule that puts off an earlier rise until the sale hasn't calmed anything" {
@@ -204,13 +205,13 @@ test "a verdict on the fall agrees with the prices, wherever the sale found them
 
   // No rule is blamed or praised for a fall that only began from somewhere else.
   if found == :deepens { expect low < free_low and ruled.fall > free.fall }
-  if found is :calms | :misprices { expect low > free_low and ruled.fall < free.fall }
+  if found is :calms | :mixed { expect low > free_low and ruled.fall < free.fall }
 
   // And a plain difference is always reported.
   whole_drop = max(start, free_start) - free_low
   if 5 * (free_low - low) > whole_drop and ruled.fall > 1.2 * free.fall { expect found == :deepens }
   if 5 * (low - free_low) > whole_drop and ruled.fall < 0.8 * free.fall {
-    expect found is :calms | :misprices
+    expect found is :calms | :mixed
   }
 }
 
@@ -231,7 +232,7 @@ test "a smaller fall is mixed just when the average error is over a tenth more, 
   // Floats can't hold these errors exactly, so the line itself is left to the next test.
   excess = 10 * errors.sum(run => run.ruled) - 11 * errors.sum(run => run.free)
   if excess != 0 {
-    expect found == if excess > 0 { :misprices } else { :calms }
+    expect found == if excess > 0 { :mixed } else { :calms }
   }
 }
 
@@ -239,7 +240,7 @@ test "an error of exactly a tenth more still calms, and any error is more than n
   (free, ruled, finding) = each(
     (10.0 / 64.0, 11.0 / 64.0, Verdict.calms),
     (0.0, 0.0, Verdict.calms),
-    (0.0, 1e-9, Verdict.misprices),
+    (0.0, 1e-9, Verdict.mixed),
   )
   baseline = List.filled(2, Measures { ..crash, price_error: free })
   scattered = [0.0, 2.0 * ruled].map(price_error => Measures { ..paused, fall: 0.1, price_error })
