@@ -31,36 +31,17 @@ pub fn judge(baseline: [Measures], ruled: [Measures]) -> Verdict {
   if ruled.size < 2 { return :too_few_runs }
 
   pairs = Pairs { baseline, ruled }
-  is_held_back = pairs.sells_less()
-    or pairs.change(0.1, run => if closed_mid_fall(run) { 1.0 } else { 0.0 }) == :higher
-
-  // A rule that has paused before the figures start begins its fall at another price. The fall may
-  // then differ just for that reason, so the two falls are also compared from one price.
-  fall = pairs.relative_change(run => run.fall)
-  aligned = Pairs { baseline: align(baseline, ruled), ruled: align(ruled, baseline) }
-  aligned_fall = aligned.relative_change(run => run.fall)
-
-  drop = mean(baseline, run => run.fall * F64(run.price_before))
-  began_higher = pairs.change(0.1 * drop, run => F64(run.price_before)) == :higher
-  is_later = pairs.relative_change(run => F64(run.fall_ticks)) == :higher
-    or (fall == :higher and began_higher)
-
-  weigh(fall, aligned_fall, is_held_back, pairs.is_mispriced(), is_later)
+  fall = pairs.figure(run => run.fall).relative_change()
+  weigh(
+    fall,
+    pairs.aligned_falls().relative_change(),
+    pairs.is_held_back(),
+    pairs.is_mispriced(),
+    pairs.is_later(fall),
+  )
 }
 
-// Once the fall is over, a paused close has none of it to hold back.
-fn closed_mid_fall(run: Measures) -> Bool { run.closed_paused and not run.is_fall_over }
-
-// Each run, with its fall measured from its own starting price or the other's, whichever is higher.
-fn align(runs: [Measures], others: [Measures]) -> List<Measures> {
-  List.filled_by(runs.size, at => {
-    run = runs[at]
-    price_before = max(run.price_before, others[at].price_before)
-    ratio = F64(run.price_before) / F64(price_before)
-    Measures { ..run, price_before, fall: 1.0 - ratio + ratio * run.fall }
-  })
-}
-
+// The rows follow README.md's list of verdicts, where "calms" and "mixed" share an item.
 table weigh(
   fall: Change,
   aligned_fall: Change,
@@ -90,32 +71,101 @@ pub proof fn calm_is_earned(
 
 type Pairs { baseline: [Measures], ruled: [Measures] }
 
-// The line of a tenth is drawn in whole shares, so that no rounding can move it.
-fn Pairs.sells_less(self) -> Bool {
-  shortfall = total_sold(@baseline) - total_sold(@ruled)
-  10 * shortfall > total_sold(@baseline) and @change(0.0, run => F64(run.sold)) == :lower
+// A rule that has paused before the figures start begins its fall at another price. The fall may
+// then differ just for that reason, so these are measured from the higher start of each pair.
+fn Pairs.aligned_falls(self) -> Figure {
+  Figure {
+    baseline: List.filled_by(
+      @baseline.size,
+      at => fall_from_higher_start(@baseline[at], @ruled[at]),
+    ),
+    ruled: List.filled_by(@ruled.size, at => fall_from_higher_start(@ruled[at], @baseline[at])),
+  }
 }
+
+// As fractions of the higher start, it's `1 - own_start` down to this run's own start, and then
+// `own_start * fall` on down to its low.
+fn fall_from_higher_start(run: Measures, other: Measures) -> F64 {
+  own_start = F64(run.price_before) / F64(max(run.price_before, other.price_before))
+  1.0 - own_start + own_start * run.fall
+}
+
+// More is left unsold, or the market more often closes paused when the fall isn't over.
+fn Pairs.is_held_back(self) -> Bool { @sells_less() or @closes_mid_fall_more_often() }
+
+// The totals decide whether the shortfall is large enough, so the runs only have to rule out
+// chance.
+fn Pairs.sells_less(self) -> Bool {
+  free = total_sold(@baseline)
+  shares_exceed_a_tenth(free - total_sold(@ruled), free)
+    and @figure(run => F64(run.sold)).change_beyond_chance() == :lower
+}
+
+// Each run counts as 1 or 0, so the average is a fraction of all the runs.
+fn Pairs.closes_mid_fall_more_often(self) -> Bool {
+  all_runs = 1.0
+  closes = @figure(run => if closed_mid_fall(run) { 1.0 } else { 0.0 })
+  closes.change_beyond(a_tenth_of(all_runs)) == :higher
+}
+
+// Once the fall is over, a paused close has none of it to hold back.
+fn closed_mid_fall(run: Measures) -> Bool { run.closed_paused and not run.is_fall_over }
 
 // This alone has no confidence interval, since doubt about a harm mustn't earn a rule "calms".
 fn Pairs.is_mispriced(self) -> Bool {
   free = average_error(@baseline)
-  10.0 * (average_error(@ruled) - free) > free
+  error_exceeds_a_tenth(average_error(@ruled) - free, free)
 }
 
 fn average_error(runs: [Measures]) -> F64 { mean(runs, run => run.price_error) }
 
-// A change counts only if it's more than a tenth of the figure under no rule.
-fn Pairs.relative_change(self, value_of: fn(Measures) -> F64) -> Change {
-  @change(0.1 * mean(@baseline, value_of), value_of)
+// The fall takes longer, or it looks larger only because it began higher.
+fn Pairs.is_later(self, fall: Change) -> Bool {
+  @figure(run => F64(run.fall_ticks)).relative_change() == :higher
+    or (fall == :higher and @began_higher())
 }
 
+// The starting prices differ by more than a tenth of the fall under no rule.
+fn Pairs.began_higher(self) -> Bool {
+  drop = mean(@baseline, run => run.fall * F64(run.price_before))
+  @figure(run => F64(run.price_before)).change_beyond(a_tenth_of(drop)) == :higher
+}
+
+// "More than a tenth" is worked out in three ways. They round differently, so putting one in place
+// of another would change verdicts that are right on the line.
+
+// Shares are compared in whole numbers, so that no rounding can move the line.
+fn shares_exceed_a_tenth(part: i128, whole: i128) -> Bool { 10 * part > whole }
+
+// Price errors are multiplied by ten, which a float holds exactly, as it can't hold a tenth.
+fn error_exceeds_a_tenth(part: F64, whole: F64) -> Bool { 10.0 * part > whole }
+
+// The other figures have the line as a rounded number, which a change has to pass.
+fn a_tenth_of(whole: F64) -> F64 { 0.1 * whole }
+
+// One number from each run, under no rule and under the rule.
+type Figure { baseline: List<F64>, ruled: List<F64> }
+
+fn Pairs.figure(self, value_of: fn(Measures) -> F64) -> Figure {
+  Figure { baseline: @baseline.map(value_of), ruled: @ruled.map(value_of) }
+}
+
+// A change counts only if it's more than a tenth of the figure under no rule.
+fn Figure.relative_change(self) -> Change {
+  @change_beyond(a_tenth_of(mean(@baseline, value => value)))
+}
+
+// A change of any size counts, if its confidence interval leaves out zero.
+fn Figure.change_beyond_chance(self) -> Change { @change_beyond(0.0) }
+
 // A change counts only if it's more than `least`, and its 95% confidence interval leaves out zero.
-fn Pairs.change(self, least: F64, value_of: fn(Measures) -> F64) -> Change {
-  differences = List.filled_by(@ruled.size, run => value_of(@ruled[run]) - value_of(@baseline[run]))
+fn Figure.change_beyond(self, least: F64) -> Change {
+  differences = List.filled_by(@ruled.size, run => @ruled[run] - @baseline[run])
   average = mean(differences, difference => difference)
   degrees_of_freedom = differences.size - 1
-  squares = mean(differences, difference => (difference - average).powi(2))
-  margin = student_t(degrees_of_freedom) * (squares / F64(degrees_of_freedom)).sqrt()
+  mean_square = mean(differences, difference => (difference - average).powi(2))
+  standard_error = (mean_square / F64(degrees_of_freedom)).sqrt()
+  margin = student_t(degrees_of_freedom) * standard_error
   if average.abs() <= max(least, margin) { return :same }
   if average < 0.0 { :lower } else { :higher }
 }
