@@ -1,9 +1,8 @@
 // A volatility rule, and the price band that it keeps as the market moves.
 import ./orders { Price }
+import ./units { Percent, Ticks, percent_scale }
 
-pub type Percent = Decimal(2)
 pub type BandPercent = Percent where it > 0, "must be above 0"
-pub type Ticks = Int where it >= 1
 
 pub data Rule {
   band_percent: BandPercent,
@@ -45,7 +44,7 @@ pub fn Band.contains(self, price: Price) -> Bool {
       <= price * 10_000
       <= @reference * (10_000 + @rule.band_percent.units))
 
-  i128((price - @reference).abs()) * 10_000 <= i128(@reference) * @rule.band_percent.units
+  i128((price - @reference).abs()) * percent_scale <= i128(@reference) * @rule.band_percent.units
 }
 
 // Takes in the price at which a tick ended.

@@ -1,6 +1,6 @@
 // Draws the course of the price under each rule, as one line of bars for each.
 import unicode
-import ./measures { mean }
+import ./averages { mean }
 import ./session { Sample }
 
 const max_columns = 60

@@ -1,5 +1,7 @@
+import ./units
+
 // Four rich traders, a price of 100, a band from 95 to 105, and pauses of three ticks.
-fn small_market(window_ticks: band.Ticks? = none) -> Exchange {
+fn small_market(window_ticks: units.Ticks? = none) -> Exchange {
   accounts = List.filled(4, Account { cash: 100_000, shares: 1000 })
   Exchange(accounts, Rule { band_percent: 5, pause_ticks: 3, window_ticks }, 100)
 }

@@ -4,6 +4,7 @@ import ./band { Rule }
 import ./book { Account, Trade }
 import ./exchange { Exchange }
 import ./orders { Order, Queue, Side }
+import ./units
 
 const trader_count = 6
 const highest_limit = 20
@@ -164,7 +165,7 @@ fn random_rule(edit rng: random.Rng) -> Rule? {
   widest = if rng.chance(0.8) { 5000 } else { 15_000 }
   hundredths = if rng.chance(0.5) { rng.between(1, widest) } else { 500 * rng.between(1, 10) }
   Rule {
-    band_percent: band.Percent.units(hundredths),
+    band_percent: units.Percent.units(hundredths),
     pause_ticks: rng.between(1, 6),
     window_ticks: if rng.chance(0.3) { none } else { rng.between(1, 8) },
   }

@@ -1,7 +1,8 @@
 // Scenarios that many tests share. A test varies one by setting its fields.
 import format
-import ./band { BandPercent, Rule, Ticks }
+import ./band { BandPercent, Rule }
 import ./scenario { FairValue, NamedRule, News, Scenario }
+import ./units { Ticks }
 
 pub fn example() -> Scenario { scenario.parse(scenario.example) }
 pub fn tiny() -> Scenario { scenario.parse(tiny_json) }

@@ -1,7 +1,8 @@
 // Rules to try besides a scenario's own: each of some bands with each of some pauses.
 import format
-import ./band { BandPercent, Percent, Rule, Ticks }
+import ./band { BandPercent, Rule }
 import ./scenario { NamedRule }
+import ./units { Percent, Ticks }
 
 // These two are written with commas between their items, as in 1,2.5.
 pub data Bands { percents: List<BandPercent> }

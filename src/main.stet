@@ -2,7 +2,6 @@
 import cli
 import io
 import system
-import ./band
 import ./choice
 import ./comparison
 import ./grid
@@ -11,6 +10,7 @@ import ./report
 import ./scenario { Scenario }
 import ./session
 import ./timeline
+import ./units
 import ./world
 
 // Tries price bands and trading pauses on invented traders, through a sudden sale.
@@ -28,7 +28,7 @@ data Compare {
 data Rank {
   bands: grid.Bands?,           // also try each of these bands, in percent, such as 1,2.5
   pauses: grid.Pauses?,         // with each of these pauses, in ticks, such as 5,40
-  window: band.Ticks?,          // make those bands follow the average price of this many ticks
+  window: units.Ticks?,         // make those bands follow the average price of this many ticks
   max_paused: choice.Limit?,    // the most ticks that the pick may pause for, on average
   max_needless: choice.Limit?,  // the same, on a quiet day
   seed: Int?,                   // use this seed in place of the scenario's

@@ -1,4 +1,5 @@
 // Boils a session down to the numbers by which rules are compared.
+import ./averages { mean }
 import ./orders { Price }
 import ./scenario { Scenario }
 import ./session { Sample }
@@ -134,11 +135,3 @@ pub fn bad_fall(runs: [Measures]) -> F64 {
 
 // This is exact, where an average of large sales would be rounded.
 pub fn total_sold(runs: [Measures]) -> i128 { runs.sum(run => i128(run.sold)) }
-
-pub fn mean<T>(items: [T], value_of: fn(T) -> F64) -> F64 {
-  require not items.is_empty()
-
-  var total = 0.0
-  for item in items { total += value_of(item) }
-  total / F64(items.size)
-}

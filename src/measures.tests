@@ -2,8 +2,9 @@ import ./band { Rule }
 import ./fixtures
 import ./helpers { sample_at }
 import ./traders { Seller }
+import ./units
 
-fn measure_tiny(pause_ticks: band.Ticks) -> Measures {
+fn measure_tiny(pause_ticks: units.Ticks) -> Measures {
   tiny = fixtures.tiny()
   measure(tiny, session.play(tiny, Rule { band_percent: 5, pause_ticks }, 1))
 }

@@ -1,7 +1,8 @@
 // Tries the figures and the verdicts on drawn sessions, against README.md's words.
+import ./averages { mean }
 import ./fixtures
 import ./helpers { sample_at }
-import ./measures { Measures, mean }
+import ./measures { Measures }
 import ./scenario { FairValue, Jump, News, Scenario }
 import ./session { Sample }
 import ./traders { Seller }

@@ -1,11 +1,11 @@
 // What `rank` prints: its table, its pick and the pick's second trial.
 import json
 import server/scenarios { CommandResult, run_command }
+import ./averages { mean }
 import ./comparison
 import ./fixtures { named_rule }
 import ./helpers { ranking_on }
 import ./main { expect_output, with_tool }
-import ./measures { mean }
 import ./report { render }
 import ./scenario { FairValue, News, Scenario }
 

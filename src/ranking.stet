@@ -1,7 +1,7 @@
 // Tries a scenario's rules on the day of the sale and on a quiet day, and ranks them.
+import ./averages { mean }
 import ./choice { Limits, Score, Scoreboard, Standing }
 import ./comparison { Outcome }
-import ./measures { mean }
 import ./scenario { NamedRule, Scenario }
 import ./verdict { Verdict }
 

@@ -1,8 +1,9 @@
 // A comparison or a ranking, as text for a terminal.
 import unicode
+import ./averages { mean }
 import ./chart
 import ./comparison { Comparison, Outcome }
-import ./measures { Measures, mean }
+import ./measures { Measures }
 import ./ranking { Pick, Ranking }
 import ./scenario { Scenario }
 import ./verdict

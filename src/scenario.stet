@@ -1,9 +1,10 @@
 // The file in which an engineer describes the traders, the fair value and the rules to compare.
 import format
 import json { Json }
-import ./band { Percent, Rule, Ticks }
+import ./band { Rule }
 import ./orders { Price }
-import ./traders { MarketMaker, Offset, Seller, TrendFollower, ValueBuyer }
+import ./traders { MarketMaker, Seller, TrendFollower, ValueBuyer }
+import ./units { Offset, Percent, Ticks, Volatility }
 
 pub const example: Str = embed "../scenarios/flash-crash.json"
 
@@ -12,7 +13,6 @@ pub const baseline_name = "none"
 
 pub type RunCount = Int where it >= 1
 pub type Chance = Percent where 0 <= it <= 100
-pub type Volatility = Decimal(4) where 0 <= it < 100
 pub type Jump = Percent where it > -100, "must be above -100"
 pub type Name = Text where not it.is_blank(), "can't be blank"
 

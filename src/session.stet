@@ -5,6 +5,7 @@ import ./exchange { Exchange }
 import ./orders { Price, Ticket }
 import ./scenario { Scenario }
 import ./traders { Decision, MarketMaker, TrendFollower, Turn, ValueBuyer }
+import ./units { Offset, part_of }
 import ./world { Draw, Turns, World, seller_id }
 
 // The market as a tick ended.
@@ -104,7 +105,7 @@ fn Session.play_tick(edit self, tick: Size) {
 
   @low = @market.last_price
   @past_prices.push(@market.last_price)
-  if tick > 0 { @note(@market.next_tick()) }  // A new exchange is already in tick 0.
+  if tick > 0 { @track_low(@market.next_tick()) }  // A new exchange is already in tick 0.
   draws = @world.advance(tick).in_order(begins_paused: @market.is_paused())
   for draw in draws { @take_turn(draw, tick) }
 }
@@ -137,8 +138,8 @@ fn Session.take_turn(edit self, draw: Draw, tick: Size) {
 
   decision = @decide(draw, tick)
   @market.cancel(draw.trader)
-  if decision.bid is some(order) { @note(@market.submit(order)) }
-  if decision.ask is some(order) { @note(@market.submit(order)) }
+  if decision.bid is some(order) { @track_low(@market.submit(order)) }
+  if decision.ask is some(order) { @track_low(@market.submit(order)) }
 }
 
 spec fn shares_decided(decision: Decision, book: Book, ticket: Ticket) -> Int {
@@ -196,14 +197,14 @@ pub proof fn traders_ignore_the_rule(first: Session, second: Session, draw: Draw
   }
 }
 
-fn Session.note(edit self, trades: [Trade]) {
+// Keeps the tick's lowest price up to date with these trades.
+fn Session.track_low(edit self, trades: [Trade]) {
   for trade in trades { @low = min(@low, trade.price) }
 }
 
-fn Session.sample(self, depth_within_percent: traders.Offset) -> Sample {
+fn Session.sample(self, depth_within_percent: Offset) -> Sample {
   price = @market.last_price
-  distance =
-    price.mul_div(depth_within_percent.units, 10_000, :down) else panic("it's less than the price")
+  distance = part_of(price, depth_within_percent)
   Sample {
     fair_value: @world.fair_value,
     price,

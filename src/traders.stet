@@ -1,13 +1,8 @@
 // How each kind of trader decides on its orders.
 import json { Json }
-import ./band { Percent, Ticks }
 import ./book { Account }
 import ./orders { Order, Price, Quantity, Side, TraderId }
-
-// How far a price is moved, which can't be all the way to nothing.
-pub type Offset = Percent where 0 <= it < 100
-
-pub fn fraction(percent: Percent) -> F64 { F64(percent.units) / 10_000.0 }
+import ./units { Offset, Ticks, Widening, fraction, widening_factor }
 
 // What a trader knows on its turn. The fair value is hidden, so it isn't here.
 pub data Turn {
@@ -57,13 +52,11 @@ pub data MarketMaker is Json {
   widening: Widening,
 }
 
-pub type Widening = Decimal(2) where it >= 0
-
 pub fn MarketMaker.decide(self, turn: Turn) -> Decision {
   load = F64(turn.position) / F64(@max_position)
   middle = F64(turn.last_price) * (1.0 - fraction(@skew_percent) * load)
   spread =
-    fraction(@spread_percent) + F64(@widening.units) / 100.0 * turn.trend(@lookback_ticks).abs()
+    fraction(@spread_percent) + widening_factor(@widening) * turn.trend(@lookback_ticks).abs()
   distance = middle * spread / 2.0 * (1.0 + turn.luck / 2.0)
   turn.quote(
     middle - distance,

@@ -1,6 +1,7 @@
 // Judges whether a rule calmed the market or postponed its fall, by pairing each of its runs with
 // the same run under no rule.
-import ./measures { Measures, mean, total_sold }
+import ./averages { mean }
+import ./measures { Measures, total_sold }
 
 // A rule can postpone a fall in two ways, which share a label: until after the close, or just until
 // later in the session.

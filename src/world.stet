@@ -3,8 +3,9 @@
 import random
 import ./book { Account }
 import ./orders { TraderId }
-import ./scenario { NamedRule, News, Population, Scenario, Volatility }
-import ./traders { MarketMaker, Seller, TrendFollower, ValueBuyer, fraction }
+import ./scenario { NamedRule, News, Population, Scenario }
+import ./traders { MarketMaker, Seller, TrendFollower, ValueBuyer }
+import ./units { Volatility, fraction, volatility_fraction }
 
 pub type Strategy =
   | market_maker(MarketMaker)
@@ -265,7 +266,7 @@ pub fn Turns.in_order(take self, begins_paused: Bool) -> List<Draw> {
 }
 
 fn World.move_fair_value(edit self, tick: Size) {
-  volatility = F64(@volatility_percent.units) / 1_000_000.0
+  volatility = volatility_fraction(@volatility_percent)
   @fair_value *= (volatility * @value_rng.normal()).exp()
   if @news_by_tick.get(tick) is some(items) {
     for news in items { @fair_value *= 1.0 + fraction(news.change_percent) }

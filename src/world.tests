@@ -1,5 +1,5 @@
+import ./averages { mean }
 import ./fixtures { example }
-import ./measures { mean }
 import ./scenario { Chance, FairValue, News }
 
 fn fair_values(scenario: Scenario, run: Int) -> List<F64> {
