@@ -1,12 +1,10 @@
 // The heading of `compare` and `rank`, and its three warnings.
 import server/scenarios
-import ./comparison
 import ./fixtures { after_news }
 import ./helpers { ranking_on, report_on }
 import ./main { expect_output }
 import ./measures_model { Schedule }
-import ./report { render }
-import ./scenario { News, Scenario }
+import ./scenario { News }
 import ./session
 import ./traders { Seller }
 
@@ -74,7 +72,7 @@ test "rank says so if the sale mostly never happens" {
 
 // What follows the sale's line in a heading, if it's a warning about the sale.
 fn sale_warning(report: Str) -> Text? {
-  line = report.lines()[2]
+  line = try report.lines().get(2)
   if line.starts_with("Under no rule") { line } else { none }
 }
 
@@ -117,10 +115,10 @@ test "one share short of nine tenths, in one run of many, is enough for the warn
 
   var found = comparison.compare(chosen)
   for edit run in found.baseline.runs { run.sold = 9 * tenth }
-  expect sale_warning(render(chosen, found)) is none
+  expect sale_warning(render(chosen, found.baseline)) is none
 
   found.baseline.runs[0].sold -= 1
-  expect sale_warning(render(chosen, found)) == warning_for(9 * tenth - 1)
+  expect sale_warning(render(chosen, found.baseline)) == warning_for(9 * tenth - 1)
 }
 
 test "the heading says where the figures start, just when that's before the sale" (

@@ -3,6 +3,7 @@ import unicode
 import ./averages { mean }
 import ./chart
 import ./comparison { Comparison, Outcome }
+import ./heading
 import ./measures { Measures }
 import ./ranking { Pick, Ranking }
 import ./scenario { Scenario }
@@ -11,39 +12,13 @@ import ./verdict
 pub fn render(scenario: Scenario, comparison: Comparison) -> Text {
   outcomes = comparison.outcomes()
   sections: List<Text> = [
-    heading(scenario, comparison.baseline),
+    heading.render(scenario, comparison.baseline),
     price_table(outcomes),
     pause_table(outcomes, scenario.seller.shares),
     chart.draw(outcomes.map(outcome => chart.Line { name: outcome.name, columns: outcome.course })),
     verdicts(comparison),
   ]
   sections.join("\n")
-}
-
-fn heading(scenario: Scenario, baseline: Outcome) -> Text {
-  runs = scenario.runs.with_noun("run", "runs")
-  ticks = scenario.ticks.with_noun("tick", "ticks")
-  shares = scenario.seller.shares.with_noun("share", "shares")
-  var text = "Averages of {runs} of {ticks}, from seed {scenario.seed}.\n"
-    + "The sale of {shares} begins at tick {scenario.seller.start_tick}.\n"
-
-  sold = measures.total_sold(baseline.runs)
-  if 10 * sold < 9 * i128(scenario.seller.shares) * scenario.runs {
-    average = Int(sold / scenario.runs)
-    text.add("Under no rule, the seller sells only {average.with_commas()} of them.\n")
-  }
-
-  start = scenario.first_measured_tick()
-  if start < scenario.seller.start_tick {
-    text.add("Figures count from the bad news at tick {start}.\n")
-  }
-
-  price = scenario.opening_price
-  if price < 1000 {
-    text.add("The opening price is only {price}, so rounding may distort the figures.\n")
-  }
-
-  text
 }
 
 fn price_table(outcomes: [Outcome]) -> Text {
@@ -103,7 +78,7 @@ fn verdicts(comparison: Comparison) -> Text {
 
 pub fn render_ranking(scenario: Scenario, ranking: Ranking) -> Text {
   sections: List<Text> = [
-    heading(scenario, ranking.baseline),
+    heading.render(scenario, ranking.baseline),
     rank_table(ranking),
     ranking.pick.map(pick_lines) else "No rule calms the market within the limits.\n",
   ]
