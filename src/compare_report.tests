@@ -2,7 +2,7 @@
 import server/scenarios
 import ./fixtures { named_rule }
 import ./main { expect_output }
-import ./scenario { News, Scenario }
+import ./scenario { News }
 
 const early_pause_report = """
   Averages of 9 runs of 90 ticks, from seed 7.

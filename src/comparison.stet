@@ -5,6 +5,7 @@ import ./chart { Column }
 import ./measures { Measures }
 import ./scenario { Scenario, baseline_name }
 import ./session
+import ./verdict { Verdict }
 
 pub data Outcome { name: Text, rule: Rule?, runs: List<Measures>, course: List<Column> }
 pub data Comparison { baseline: Outcome, ruled: List<Outcome> }
@@ -37,3 +38,8 @@ fn outcome_of(scenario: Scenario, name: Str, rule: Rule?, first_run: Int) -> Out
 }
 
 pub fn Comparison.outcomes(self) -> List<Outcome> { [@baseline] + @ruled }
+
+// Each rule's verdict, as they were listed.
+pub fn Comparison.verdicts(self) -> List<Verdict> {
+  @ruled.map(outcome => verdict.judge(@baseline.runs, outcome.runs))
+}

@@ -1,19 +1,23 @@
 // Helpers that the tests of several subjects share.
 import json
 import ./choice { Limits }
+import ./compare_report
 import ./comparison
 import ./orders { Price }
+import ./rank_report
 import ./ranking
-import ./report
 import ./scenario { Scenario }
 import ./session { Sample }
 
 // What `compare` prints.
-pub fn report_on(chosen: Scenario) -> Text { report.render(chosen, comparison.compare(chosen)) }
+pub fn report_on(chosen: Scenario) -> Text {
+  found = comparison.compare(chosen)
+  compare_report.render(chosen, found, found.verdicts())
+}
 
 // What `rank` prints, with no options.
 pub fn ranking_on(chosen: Scenario) -> Text {
-  report.render_ranking(chosen, ranking.rank(chosen, Limits {}))
+  rank_report.render(chosen, ranking.rank(chosen, Limits {}))
 }
 
 // The fair value is 100, and the asks are twice as deep as the bids.

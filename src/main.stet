@@ -3,10 +3,11 @@ import cli
 import io
 import system
 import ./choice
+import ./compare_report
 import ./comparison
 import ./grid
+import ./rank_report
 import ./ranking
-import ./report
 import ./scenario { Scenario }
 import ./session
 import ./timeline
@@ -60,7 +61,8 @@ fn output_of(command: Command) -> Text {
     :example => scenario.example
     :compare(file, options) => {
       chosen = load(file, options.seed, options.runs)
-      report.render(chosen, comparison.compare(chosen))
+      found = comparison.compare(chosen)
+      compare_report.render(chosen, found, found.verdicts())
     }
     :rank(file, options) => {
       var chosen = load(file, options.seed, options.runs)
@@ -69,7 +71,7 @@ fn output_of(command: Command) -> Text {
       }
 
       limits = choice.Limits { paused: options.max_paused, needless: options.max_needless }
-      report.render_ranking(chosen, ranking.rank(chosen, limits))
+      rank_report.render(chosen, ranking.rank(chosen, limits))
     }
     :replay(file, options) => {
       chosen = load(file, options.seed)

@@ -2,12 +2,10 @@
 import json
 import server/scenarios { CommandResult, run_command }
 import ./averages { mean }
-import ./comparison
 import ./fixtures { named_rule }
-import ./helpers { ranking_on }
+import ./helpers { ranking_on, report_on }
 import ./main { expect_output, with_tool }
-import ./report { render }
-import ./scenario { FairValue, News, Scenario }
+import ./scenario { FairValue, News }
 
 const tiny_ranking = """
   Averages of 2 runs of 5 ticks, from seed 1.
@@ -239,7 +237,7 @@ test "a rule's figures and verdict are compare's for it alone, whatever else is 
   for named in busy.rules {
     alone = Scenario { ..busy, rules: [named] }
     found = comparison.compare(alone)
-    [prices, _, _, judged] = rows_about(named.name, render(alone, found)) else panic("four rows")
+    [prices, _, _, judged] = rows_about(named.name, report_on(alone)) else panic("four rows")
     row = rows_about(named.name, ranked)[0]
     expect row[2] == prices[2] and row[4] == prices[1]
     expect row[5] == mean(found.ruled[0].runs, run => F64(run.pauses.ticks)).to_fixed(2)

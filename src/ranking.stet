@@ -47,10 +47,11 @@ type Round { baseline: Outcome, trials: List<Trial> }
 fn Round.new(scenario: Scenario, first_run: Int) -> Round {
   sale = comparison.compare(scenario, first_run)
   quiet = comparison.compare(scenario.quiet_day(), first_run)
+  verdicts = sale.verdicts()
   trials = List.filled_by(scenario.rules.size, at => Trial {
     sale: sale.ruled[at],
     quiet: quiet.ruled[at],
-    verdict: verdict.judge(sale.baseline.runs, sale.ruled[at].runs),
+    verdict: verdicts[at],
   })
 
   Round { baseline: sale.baseline, trials }
