@@ -5,6 +5,7 @@ import ./chart
 import ./comparison { Comparison, Outcome }
 import ./heading
 import ./scenario { Scenario }
+import ./text_table { TextTable }
 import ./verdict { Verdict }
 
 // There's a verdict for each of the comparison's rules, in their order.
@@ -23,40 +24,30 @@ pub fn render(scenario: Scenario, comparison: Comparison, verdicts: [Verdict]) -
 }
 
 fn price_table(outcomes: [Outcome]) -> Text {
-  titles: List<Text> = [
-    "rule", "price error", "fall", "fall ticks", "bid depth", "thinnest", "ask depth",
-  ]
-  rows = outcomes.map(price_row)
-  unicode.format_table([titles] + rows, [:left, :right, :right, :right, :right, :right, :right])
-}
-
-fn price_row(outcome: Outcome) -> List<Text> {
-  [
-    outcome.name,
-    average_percent(outcome, run => run.price_error),
-    average_percent(outcome, run => run.fall),
-    average(outcome, 0, run => F64(run.fall_ticks)),
-    average(outcome, 0, run => run.bid_depth),
-    average(outcome, 0, run => F64(run.thinnest_bids)),
-    average(outcome, 0, run => run.ask_depth),
-  ]
+  var prices = TextTable(outcomes)
+  prices.column("rule", :left, row => row.name)
+  prices.column("price error", :right, row => average_percent(row, run => run.price_error))
+  prices.column("fall", :right, row => average_percent(row, run => run.fall))
+  prices.column("fall ticks", :right, row => average(row, 0, run => F64(run.fall_ticks)))
+  prices.column("bid depth", :right, row => average(row, 0, run => run.bid_depth))
+  prices.column("thinnest", :right, row => average(row, 0, run => F64(run.thinnest_bids)))
+  prices.column("ask depth", :right, row => average(row, 0, run => run.ask_depth))
+  prices.render()
 }
 
 fn pause_table(outcomes: [Outcome], sale: Size) -> Text {
-  titles: List<Text> = ["rule", "band / pause", "pauses", "repeats", "ticks paused", "unsold"]
-  rows = outcomes.map(outcome => pause_row(outcome, sale))
-  unicode.format_table([titles] + rows, [:left, :left, :right, :right, :right, :right])
+  var pauses = TextTable(outcomes)
+  pauses.column("rule", :left, row => row.name)
+  pauses.column("band / pause", :left, band_and_pause)
+  pauses.column("pauses", :right, row => average(row, 2, run => F64(run.pauses.count)))
+  pauses.column("repeats", :right, row => average(row, 2, run => F64(run.pauses.repeats)))
+  pauses.column("ticks paused", :right, row => average(row, 0, run => F64(run.pauses.ticks)))
+  pauses.column("unsold", :right, row => average_percent(row, run => unsold_part(sale, run.sold)))
+  pauses.render()
 }
 
-fn pause_row(outcome: Outcome, sale: Size) -> List<Text> {
-  [
-    outcome.name,
-    band_and_pause(outcome),
-    average(outcome, 2, run => F64(run.pauses.count)),
-    average(outcome, 2, run => F64(run.pauses.repeats)),
-    average(outcome, 0, run => F64(run.pauses.ticks)),
-    average_percent(outcome, run => if sale == 0 { 0.0 } else { F64(sale - run.sold) / F64(sale) }),
-  ]
+fn unsold_part(sale: Size, sold: Int) -> F64 {
+  if sale == 0 { 0.0 } else { F64(sale - sold) / F64(sale) }
 }
 
 fn verdict_lines(ruled: [Outcome], verdicts: [Verdict]) -> Text {

@@ -3,8 +3,9 @@ import unicode
 import ./cells { average, average_percent, bad_fall, band_and_pause }
 import ./comparison { Outcome }
 import ./heading
-import ./ranking { Pick, Ranking }
+import ./ranking { Entry, Pick, Ranking }
 import ./scenario { Scenario }
+import ./text_table { TextTable }
 
 pub fn render(scenario: Scenario, ranking: Ranking) -> Text {
   sections: List<Text> = [
@@ -15,36 +16,27 @@ pub fn render(scenario: Scenario, ranking: Ranking) -> Text {
   sections.join("\n")
 }
 
+// The row for no rule has no entry. It isn't judged, and never pauses.
+data Row { sale: read Outcome, entry: read Entry? }
+
 fn rank_table(ranking: Ranking) -> Text {
-  titles: List<Text> = [
-    "rule", "band / pause", "fall", "bad fall", "price error", "ticks paused", "needless",
-    "verdict", "standing",
-  ]
+  var rows: List<Row> = [Row { sale: ranking.baseline, entry: none }]
+  for entry in ranking.entries { rows.push(Row { sale: entry.trial.sale, entry }) }
 
-  // With no rule, the market never pauses.
-  var rows = List<List<Text>>()
-  rows.push(sale_cells(ranking.baseline) + ["0.00", "-", "-"])
-  for entry in ranking.entries {
-    trial = entry.trial
-    rows.push(
-      sale_cells(trial.sale)
-        + [ticks_paused(trial.quiet), trial.verdict.label, entry.standing.label]
-    )
-  }
-
-  unicode.format_table([titles] + rows, [:left, :left, :right, :right, :right, :right, :right])
+  var ranks = TextTable(rows)
+  ranks.column("rule", :left, row => row.sale.name)
+  ranks.column("band / pause", :left, row => band_and_pause(row.sale))
+  ranks.column("fall", :right, row => average_percent(row.sale, run => run.fall))
+  ranks.column("bad fall", :right, row => bad_fall(row.sale))
+  ranks.column("price error", :right, row => average_percent(row.sale, run => run.price_error))
+  ranks.column("ticks paused", :right, row => ticks_paused(row.sale))
+  ranks.column("needless", :right, row => row.entry.map(needless) else "0.00")
+  ranks.column("verdict", :left, row => row.entry?.trial.verdict.label else "-")
+  ranks.column("standing", :left, row => row.entry?.standing.label else "-")
+  ranks.render()
 }
 
-fn sale_cells(outcome: Outcome) -> List<Text> {
-  [
-    outcome.name,
-    band_and_pause(outcome),
-    average_percent(outcome, run => run.fall),
-    bad_fall(outcome),
-    average_percent(outcome, run => run.price_error),
-    ticks_paused(outcome),
-  ]
-}
+fn needless(entry: Entry) -> Text { ticks_paused(entry.trial.quiet) }
 
 fn pick_lines(pick: Pick) -> Text {
   sale = pick.retrial.sale
