@@ -3,10 +3,11 @@ import ./band { Rule }
 import ./book { Book, Trade }
 import ./exchange { Exchange }
 import ./orders { Price, Ticket }
+import ./roster { seller_id }
 import ./scenario { Scenario }
 import ./traders { Decision, MarketMaker, TrendFollower, Turn, ValueBuyer }
 import ./units { Offset, part_of }
-import ./world { Draw, Turns, World, seller_id }
+import ./world { Draw, Turns, World }
 
 // The market as a tick ended.
 pub data Sample {

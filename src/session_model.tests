@@ -5,10 +5,11 @@ import ./band { Rule }
 import ./exchange_model { Entry, Fill, Model }
 import ./fixtures
 import ./orders { Price }
+import ./roster { Trader, seller_id }
 import ./scenario { Scenario }
 import ./session { Sample }
 import ./traders { Decision, Turn }
-import ./world { Draw, Trader, World }
+import ./world { Draw, World }
 
 data Tick { fair_value: F64, if_open: List<Draw>, if_paused: List<Draw> }
 data Script { cast: List<Trader>, ticks: List<Tick> }
@@ -92,7 +93,7 @@ fn Script.play(self, scenario: Scenario, rule: Rule?) -> List<Sample> {
       },
       bid_depth: market.shares_where(entry => entry.side == :buy and entry.limit >= price - reach),
       ask_depth: market.shares_where(entry => entry.side == :sell and entry.limit <= price + reach),
-      unsold: market.accounts[world.seller_id].shares,
+      unsold: market.accounts[seller_id].shares,
     })
   }
 

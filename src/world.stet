@@ -1,24 +1,10 @@
 // All that a seed decides: the fair value's path, who gets a turn, in what order and with what
 // luck. It never sees the market or the rule, so every rule meets the same world.
 import random
-import ./book { Account }
 import ./orders { TraderId }
-import ./scenario { NamedRule, News, Population, Scenario }
-import ./traders { MarketMaker, Seller, TrendFollower, ValueBuyer }
+import ./roster { Trader, TurnChance }
+import ./scenario { NamedRule, News, Scenario }
 import ./units { Volatility, fraction, volatility_fraction }
-
-pub type Strategy =
-  | market_maker(MarketMaker)
-  | trend_follower(TrendFollower)
-  | value_buyer(ValueBuyer)
-  | seller(Seller)
-
-pub data Trader { strategy: Strategy, opening_account: Account, turn_chance: TurnChance }
-
-// The chance of a turn in a tick that begins open, and in one that begins paused.
-pub data TurnChance { open: F64, paused: F64 }
-
-pub const seller_id = 0
 
 pub type World {
   pub readonly traders: List<Trader>,
@@ -51,17 +37,7 @@ pub type Turns {
 pub data FairValueOutOfRange { tick: Size }
 
 pub fn World.new(scenario: Scenario, run: Int) -> World {
-  seller = Trader {
-    strategy: :seller(scenario.seller),
-    opening_account: Account { cash: 0, shares: scenario.seller.shares },
-    turn_chance: TurnChance { open: 1.0, paused: 1.0 },
-  }
-
-  var others = List<Trader>()
-  enroll(edit others, scenario.market_makers, maker => :market_maker(maker))
-  enroll(edit others, scenario.trend_followers, follower => :trend_follower(follower))
-  enroll(edit others, scenario.value_buyers, buyer => :value_buyer(buyer))
-  everyone = [seller] + others
+  everyone = roster.traders_of(scenario)
   chances = everyone.map(trader => trader.turn_chance)
 
   var seeds = random.stream(scenario.seed, run)
@@ -150,26 +126,6 @@ pub fn equal_chances_ignore_a_pause(take world: World, tick: Size) -> ProofOnly<
   open = (copy turns).in_order(begins_paused: false)
   paused = turns.in_order(begins_paused: true)
   proof_only(identical(paused, open))
-}
-
-fn enroll<T>(
-  edit everyone: List<Trader>,
-  populations: [Population<T>],
-  strategy_of: fn(T) -> Strategy,
-) {
-  for population in populations {
-    group = population.group.value
-    trader = Trader {
-      strategy: strategy_of(population.behavior.value),
-      opening_account: Account { cash: group.cash, shares: group.shares },
-      turn_chance: TurnChance {
-        open: fraction(group.active_percent),
-        paused: fraction(group.paused_active_percent else group.active_percent),
-      },
-    }
-
-    everyone.grow_by(group.count, trader)
-  }
 }
 
 // Moves the fair value, and draws this tick's turns.

@@ -1,5 +1,7 @@
 import ./averages { mean }
+import ./book { Account }
 import ./fixtures { example }
+import ./roster { seller_id }
 import ./scenario { Chance, FairValue, News }
 
 fn fair_values(scenario: Scenario, run: Int) -> List<F64> {
@@ -46,26 +48,6 @@ test "the seller has every turn, and others their share" {
 
   expect turns[seller_id] == 1000
   expect turns[1..13].all(count => 430 < count < 570)
-}
-
-test "every population is enrolled, with its own account and its chance of a turn" {
-  world = World(example(), 1)
-  expect world.traders.size == 1 + 12 + 40 + 120
-  expect world.traders[seller_id].strategy is :seller(_)
-  expect world.traders[seller_id].opening_account == Account { cash: 0, shares: 20_000 }
-
-  makers = world.traders.filter(trader => trader.strategy is :market_maker(_))
-  followers = world.traders.filter(trader => trader.strategy is :trend_follower(_))
-  buyers = world.traders.filter(trader => trader.strategy is :value_buyer(_))
-  expect_population(makers, 12, Account { cash: 20_000_000, shares: 1000 }, 0.5)
-  expect_population(followers, 40, Account { cash: 5_000_000, shares: 150 }, 0.1)
-  expect_population(buyers, 120, Account { cash: 20_000_000, shares: 500 }, 0.02)
-}
-
-fn expect_population(members: [Trader], count: Int, account: Account, chance: F64) {
-  expect members.size == count
-  expect members.all(trader => trader.opening_account == account)
-  expect members.all(trader => trader.turn_chance == TurnChance { open: chance, paused: chance })
 }
 
 // The draws of a run's first ticks, if they all begin the same way.
