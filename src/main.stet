@@ -12,7 +12,7 @@ import ./scenario { Scenario }
 import ./session
 import ./timeline
 import ./units
-import ./world
+import ./value_path
 
 // Tries price bands and trading pauses on invented traders, through a sudden sale.
 type Command =
@@ -89,7 +89,7 @@ fn main() -> u8 {
   output = output_of(command) catch e {
     return match e {
       scenario.Invalid(invalid) => report_error(1, "bad scenario: {invalid.message}")
-      world.FairValueOutOfRange(when) =>
+      value_path.FairValueOutOfRange(when) =>
         report_error(1, "the fair value left the range of prices at tick {when.tick}")
       scenario.NoSuchRule(rule) => report_error(2, "no rule is named \"{rule.name}\"")
       io.Error(reason) => report_error(2, "{reason}")

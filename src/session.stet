@@ -162,7 +162,7 @@ fn Session.decide(self, draw: Draw, tick: Size) -> Decision {
   claim before MarketMaker.decide(_, given) { identical(given.luck, draw.luck) }
   claim before TrendFollower.decide(_, given) { identical(given.luck, draw.luck) }
   claim before ValueBuyer.decide(_, given, value) {
-    identical(given.luck, draw.luck) and identical(value, @world.fair_value)
+    identical(given.luck, draw.luck) and identical(value, @world.path.fair_value)
   }
 
   trader = @world.traders[draw.trader]
@@ -179,7 +179,7 @@ fn Session.decide(self, draw: Draw, tick: Size) -> Decision {
   match trader.strategy {
     :market_maker(maker) => maker.decide(turn)
     :trend_follower(follower) => follower.decide(turn)
-    :value_buyer(buyer) => buyer.decide(turn, @world.fair_value)
+    :value_buyer(buyer) => buyer.decide(turn, @world.path.fair_value)
     :seller(seller) => seller.decide(turn, tick)
   }
 }
@@ -207,7 +207,7 @@ fn Session.sample(self, depth_within_percent: Offset) -> Sample {
   price = @market.last_price
   distance = part_of(price, depth_within_percent)
   Sample {
-    fair_value: @world.fair_value,
+    fair_value: @world.path.fair_value,
     price,
     low: @low,
     state: state_of(@market),

@@ -19,7 +19,7 @@ fn script_of(scenario: Scenario, run: Int) -> Script {
   for tick in 0..scenario.ticks {
     turns = world.advance(tick)
     ticks.push(Tick {
-      fair_value: world.fair_value,
+      fair_value: world.path.fair_value,
       if_open: turns.in_order(begins_paused: false),
       if_paused: turns.in_order(begins_paused: true),
     })

@@ -3,17 +3,15 @@
 import random
 import ./orders { TraderId }
 import ./roster { Trader, TurnChance }
-import ./scenario { NamedRule, News, Scenario }
-import ./units { Volatility, fraction, volatility_fraction }
+import ./scenario { NamedRule, Scenario }
+import ./value_path { ValuePath }
 
 pub type World {
   pub readonly traders: List<Trader>,
-  pub readonly fair_value: F64,
-  volatility_percent: Volatility,
-  news_by_tick: Map<Size, List<News>>,
 
-  // These are apart so that a change to the traders leaves the fair value's path as it was.
-  value_rng: random.Rng,
+  // Each of these has its own random numbers, so that a change to the traders leaves the fair
+  // value's path as it was.
+  pub readonly path: ValuePath,
   lottery: Lottery,
 }
   claim identical(@lottery.chances, @traders.map(trader => trader.turn_chance))
@@ -33,9 +31,6 @@ pub type Turns {
   joining_seed: u64,        // This decides their luck and their places.
 }
 
-// The fair value has gone where no price could follow it.
-pub data FairValueOutOfRange { tick: Size }
-
 pub fn World.new(scenario: Scenario, run: Int) -> World {
   everyone = roster.traders_of(scenario)
   chances = everyone.map(trader => trader.turn_chance)
@@ -43,10 +38,7 @@ pub fn World.new(scenario: Scenario, run: Int) -> World {
   var seeds = random.stream(scenario.seed, run)
   World {
     traders: everyone,
-    fair_value: F64(scenario.opening_price),
-    volatility_percent: scenario.fair_value.volatility_percent,
-    news_by_tick: scenario.fair_value.news.group_by(news => news.tick),
-    value_rng: random.new(seeds.next()),
+    path: ValuePath(scenario.opening_price, scenario.fair_value, seeds.next()),
     lottery: Lottery {
       chances,
       rng: random.new(seeds.next()),
@@ -65,16 +57,14 @@ pub proof fn rules_are_ignored(scenario: Scenario, rules: List<NamedRule>, run: 
 
 // Whether two worlds have the same turns, luck and random steps of the fair value still to come.
 spec fn World.draws_like(self, other: World) -> Bool {
-  identical(@lottery, other.lottery)
-    and identical(@value_rng, other.value_rng)
-    and @volatility_percent == other.volatility_percent
+  identical(@lottery, other.lottery) and @path.steps_like(other.path)
 }
 
 // The quiet day begins like the day of the sale, with the same traders besides the seller.
 pub proof fn quiet_day_begins_alike(scenario: Scenario, run: Int) {
   claim if World(scenario, run) returns sale and World(scenario.quiet_day(), run) returns quiet {
     quiet.draws_like(sale)
-      and identical(quiet.fair_value, sale.fair_value)
+      and identical(quiet.path.fair_value, sale.path.fair_value)
       and identical(quiet.traders[1..], sale.traders[1..])
   }
 }
@@ -87,7 +77,7 @@ pub fn days_stay_alike(take sale: World, take quiet: World, tick: Size) -> Proof
   sale_turns = sale.advance(tick)
   quiet_turns = quiet.advance(tick)
   prove identical(quiet.lottery, sale.lottery)
-  prove identical(quiet.value_rng, sale.value_rng)
+  prove quiet.path.steps_like(sale.path)
   proof_only(identical(quiet_turns, sale_turns) and quiet.draws_like(sale))
 }
 
@@ -130,7 +120,7 @@ pub fn equal_chances_ignore_a_pause(take world: World, tick: Size) -> ProofOnly<
 
 // Moves the fair value, and draws this tick's turns.
 pub fn World.advance(edit self, tick: Size) -> Turns {
-  @move_fair_value(tick)
+  @path.advance(tick)
   @lottery.draw()
 }
 
@@ -219,14 +209,4 @@ pub fn Turns.in_order(take self, begins_paused: Bool) -> List<Draw> {
   }
 
   draws
-}
-
-fn World.move_fair_value(edit self, tick: Size) {
-  volatility = volatility_fraction(@volatility_percent)
-  @fair_value *= (volatility * @value_rng.normal()).exp()
-  if @news_by_tick.get(tick) is some(items) {
-    for news in items { @fair_value *= 1.0 + fraction(news.change_percent) }
-  }
-
-  if @fair_value.round().to_int(low: 1) is none { fail FairValueOutOfRange { tick } }
 }

@@ -1,44 +1,7 @@
-import ./averages { mean }
 import ./book { Account }
 import ./fixtures { example }
 import ./roster { seller_id }
-import ./scenario { Chance, FairValue, News }
-
-fn fair_values(scenario: Scenario, run: Int) -> List<F64> {
-  var world = World(scenario, run), values = List<F64>()
-  for tick in 0..4 {
-    _ = world.advance(tick)
-    values.push(world.fair_value)
-  }
-
-  values
-}
-
-fn with_only_news(news: [News]) -> Scenario {
-  Scenario { ..example(), fair_value: FairValue { volatility_percent: 0, news } }
-}
-
-test "the fair value's path depends on the seed and the run, and not on the traders" {
-  path = fair_values(example(), 1)
-  expect fair_values(Scenario { ..example(), value_buyers: [] }, 1) == path
-  expect fair_values(example(), 2) != path
-  expect fair_values(Scenario { ..example(), seed: 2 }, 1) != path
-}
-
-test "news moves the fair value at its tick, in whatever order it's listed" {
-  news = [News { tick: 3, change_percent: 25 }, News { tick: 1, change_percent: -50 }]
-  expect fair_values(with_only_news(news), 1) == [10_000.0, 5000.0, 5000.0, 6250.0]
-}
-
-test "all the news of one tick counts" {
-  news = [News { tick: 1, change_percent: -50 }, News { tick: 1, change_percent: 25 }]
-  expect fair_values(with_only_news(news), 1) == [10_000.0, 6250.0, 6250.0, 6250.0]
-}
-
-test "a fair value outside the range of prices is a failure" {
-  news = News { tick: 2, change_percent: each(-99.99, 90_000_000_000) }
-  expect fair_values(with_only_news([news, news]), 1) fails FairValueOutOfRange { tick: 2 }
-}
+import ./scenario { Chance }
 
 test "the seller has every turn, and others their share" {
   var world = World(example(), 1), turns = List.filled(173, 0)
@@ -82,20 +45,6 @@ test "each run has turns of its own" {
   expect draws_of(example(), 1000, run: 1) != draws_of(example(), 1000, run: 2)
 }
 
-test "the fair value's steps have no drift, and the volatility as their standard deviation" {
-  path = FairValue { volatility_percent: 0.5 }
-  alone = Scenario { ..example(), fair_value: path, trend_followers: [], value_buyers: [] }
-  var world = World(alone, 1), steps = List<F64>()
-  for tick in 0..10_000 {
-    earlier = world.fair_value
-    _ = world.advance(tick)
-    steps.push((world.fair_value / earlier).ln())
-  }
-
-  expect mean(steps, step => step).abs() < 0.00015
-  expect 0.00485 < mean(steps, step => step * step).sqrt() < 0.00515
-}
-
 test "the quiet day has the same traders, turns, luck and random steps" (seed: Int, run: u16) {
   busy = Scenario { ..each(fixtures.busy(), fixtures.announced()), seed }
   var sale = World(busy, run), quiet = World(busy.quiet_day(), run)
@@ -107,9 +56,9 @@ test "the quiet day has the same traders, turns, luck and random steps" (seed: I
 
     // Only the news, of -8% at tick 20, comes between the two fair values.
     if tick < 20 {
-      expect sale.fair_value == quiet.fair_value
+      expect sale.path.fair_value == quiet.path.fair_value
     } else {
-      expect (sale.fair_value / quiet.fair_value - 0.92).abs() < 1e-12
+      expect (sale.path.fair_value / quiet.path.fair_value - 0.92).abs() < 1e-12
     }
   }
 }
