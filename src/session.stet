@@ -2,12 +2,13 @@
 import ./band { Rule }
 import ./book { Book, Trade }
 import ./exchange { Exchange }
+import ./lottery { Draw, Turns }
 import ./orders { Price, Ticket }
 import ./roster { seller_id }
 import ./scenario { Scenario }
 import ./traders { Decision, MarketMaker, TrendFollower, Turn, ValueBuyer }
 import ./units { Offset, part_of }
-import ./world { Draw, Turns, World }
+import ./world { World }
 
 // The market as a tick ended.
 pub data Sample {

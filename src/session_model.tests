@@ -4,12 +4,13 @@
 import ./band { Rule }
 import ./exchange_model { Entry, Fill, Model }
 import ./fixtures
+import ./lottery { Draw }
 import ./orders { Price }
 import ./roster { Trader, seller_id }
 import ./scenario { Scenario }
 import ./session { Sample }
 import ./traders { Decision, Turn }
-import ./world { Draw, World }
+import ./world { World }
 
 data Tick { fair_value: F64, if_open: List<Draw>, if_paused: List<Draw> }
 data Script { cast: List<Trader>, ticks: List<Tick> }
