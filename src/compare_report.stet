@@ -5,7 +5,7 @@ import ./chart
 import ./comparison { Comparison, Outcome }
 import ./heading
 import ./scenario { Scenario }
-import ./text_table { TextTable }
+import ./text_table { left, right }
 import ./verdict { Verdict }
 
 // There's a verdict for each of the comparison's rules, in their order.
@@ -24,26 +24,26 @@ pub fn render(scenario: Scenario, comparison: Comparison, verdicts: [Verdict]) -
 }
 
 fn price_table(outcomes: [Outcome]) -> Text {
-  var prices = TextTable(outcomes)
-  prices.column("rule", :left, row => row.name)
-  prices.column("price error", :right, row => average_percent(row, run => run.price_error))
-  prices.column("fall", :right, row => average_percent(row, run => run.fall))
-  prices.column("fall ticks", :right, row => average(row, 0, run => F64(run.fall_ticks)))
-  prices.column("bid depth", :right, row => average(row, 0, run => run.bid_depth))
-  prices.column("thinnest", :right, row => average(row, 0, run => F64(run.thinnest_bids)))
-  prices.column("ask depth", :right, row => average(row, 0, run => run.ask_depth))
-  prices.render()
+  text_table.render(outcomes, row => [
+    left("rule", row.name),
+    right("price error", average_percent(row, run => run.price_error)),
+    right("fall", average_percent(row, run => run.fall)),
+    right("fall ticks", average(row, 0, run => F64(run.fall_ticks))),
+    right("bid depth", average(row, 0, run => run.bid_depth)),
+    right("thinnest", average(row, 0, run => F64(run.thinnest_bids))),
+    right("ask depth", average(row, 0, run => run.ask_depth)),
+  ])
 }
 
 fn pause_table(outcomes: [Outcome], sale: Size) -> Text {
-  var pauses = TextTable(outcomes)
-  pauses.column("rule", :left, row => row.name)
-  pauses.column("band / pause", :left, band_and_pause)
-  pauses.column("pauses", :right, row => average(row, 2, run => F64(run.pauses.count)))
-  pauses.column("repeats", :right, row => average(row, 2, run => F64(run.pauses.repeats)))
-  pauses.column("ticks paused", :right, row => average(row, 0, run => F64(run.pauses.ticks)))
-  pauses.column("unsold", :right, row => average_percent(row, run => unsold_part(sale, run.sold)))
-  pauses.render()
+  text_table.render(outcomes, row => [
+    left("rule", row.name),
+    left("band / pause", band_and_pause(row)),
+    right("pauses", average(row, 2, run => F64(run.pauses.count))),
+    right("repeats", average(row, 2, run => F64(run.pauses.repeats))),
+    right("ticks paused", average(row, 0, run => F64(run.pauses.ticks))),
+    right("unsold", average_percent(row, run => unsold_part(sale, run.sold))),
+  ])
 }
 
 fn unsold_part(sale: Size, sold: Int) -> F64 {

@@ -29,7 +29,8 @@ pub spec fn fits_chance(turns: Int, chance: F64) -> Bool {
   if chance <= 0.0 { turns == 0 } else if chance >= 1.0 { turns == 1 } else { turns <= 1 }
 }
 
-// Each trader's one roll is held against both of its chances.
+// Each trader's one roll is held against both of its chances. It gets no turn, or one only if the
+// tick begins paused, or one only if it begins open, or one either way.
 pub fn Lottery.draw(edit self) -> Turns {
   claim identical(@chances, old @chances)
   claim every id, chance in @chances {
@@ -60,14 +61,17 @@ pub fn Lottery.draw(edit self) -> Turns {
 
     prove joining.count(other => other == id) == 0
     roll = @rng.float()
-    match (roll < chance.open, roll < chance.paused) {
-      (false, false) => {}
-      (true, true) => open.push(Draw(id, edit @rng))
-      (false, true) => joining.push(id)
-      (true, false) => {
-        open.push(Draw(id, edit @rng))
-        leaving.push(id)
-      }
+
+    // This is the usual case, and one comparison with the larger chance is quicker than two.
+    if roll >= max(chance.open, chance.paused) { continue }
+
+    if roll >= chance.open {
+      joining.push(id)
+    } else if roll >= chance.paused {
+      open.push(Draw(id, edit @rng))
+      leaving.push(id)
+    } else {
+      open.push(Draw(id, edit @rng))
     }
   }
 

@@ -5,7 +5,7 @@ import ./comparison { Outcome }
 import ./heading
 import ./ranking { Entry, Pick, Ranking }
 import ./scenario { Scenario }
-import ./text_table { TextTable }
+import ./text_table { left, right }
 
 pub fn render(scenario: Scenario, ranking: Ranking) -> Text {
   sections: List<Text> = [
@@ -23,17 +23,17 @@ fn rank_table(ranking: Ranking) -> Text {
   var rows: List<Row> = [Row { sale: ranking.baseline, entry: none }]
   for entry in ranking.entries { rows.push(Row { sale: entry.trial.sale, entry }) }
 
-  var ranks = TextTable(rows)
-  ranks.column("rule", :left, row => row.sale.name)
-  ranks.column("band / pause", :left, row => band_and_pause(row.sale))
-  ranks.column("fall", :right, row => average_percent(row.sale, run => run.fall))
-  ranks.column("bad fall", :right, row => bad_fall(row.sale))
-  ranks.column("price error", :right, row => average_percent(row.sale, run => run.price_error))
-  ranks.column("ticks paused", :right, row => ticks_paused(row.sale))
-  ranks.column("needless", :right, row => row.entry.map(needless) else "0.00")
-  ranks.column("verdict", :left, row => row.entry?.trial.verdict.label else "-")
-  ranks.column("standing", :left, row => row.entry?.standing.label else "-")
-  ranks.render()
+  text_table.render(rows, row => [
+    left("rule", row.sale.name),
+    left("band / pause", band_and_pause(row.sale)),
+    right("fall", average_percent(row.sale, run => run.fall)),
+    right("bad fall", bad_fall(row.sale)),
+    right("price error", average_percent(row.sale, run => run.price_error)),
+    right("ticks paused", ticks_paused(row.sale)),
+    right("needless", row.entry.map(needless) else "0.00"),
+    left("verdict", row.entry?.trial.verdict.label else "-"),
+    left("standing", row.entry?.standing.label else "-"),
+  ])
 }
 
 fn needless(entry: Entry) -> Text { ticks_paused(entry.trial.quiet) }

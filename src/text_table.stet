@@ -1,18 +1,28 @@
-// A table that's built a column at a time, so that a column's title, alignment and cells are given
-// together.
+// Tables whose cells are each given together with their column's title and alignment.
 import unicode { Align }
 
-// The first of `lines` has the titles, and each of the others is about one of `rows`.
-pub type TextTable<Row> { rows: [Row], lines: List<List<Text>>, alignments: List<Align> }
+pub type Cell { title: Str, alignment: Align, text: Text }
 
-pub fn TextTable.new<Row>(rows: [Row]) -> TextTable<Row> {
-  TextTable { rows, lines: List.filled(rows.size + 1, List<Text>()), alignments: [] }
+pub fn left(title: Str, take text: Text) -> Cell { Cell { title, alignment: :left, text } }
+pub fn right(title: Str, take text: Text) -> Cell { Cell { title, alignment: :right, text } }
+
+// The titles and alignments are those of the first row.
+pub fn render<Row, n>(rows: [Row], cells_of: fn(Row) -> [Cell; n]) -> Text {
+  require not rows.is_empty()
+
+  var lines = List<List<Text>>(), alignments = List<Align>()
+  for at, row in rows {
+    cells = cells_of(row)
+    if at == 0 {
+      lines.push(cells.map(cell => Text(cell.title)))
+      alignments = cells.map(cell => cell.alignment)
+    }
+
+    var line = List<Text>()
+    line.reserve(n)
+    for cell in take cells { line.push(cell.text) }
+    lines.push(line)
+  }
+
+  unicode.format_table(lines, alignments)
 }
-
-pub fn TextTable.column(edit self, title: Str, alignment: Align, cell_of: fn(Row) -> Text) {
-  @alignments.push(alignment)
-  @lines[0].push(title)
-  for at, row in @rows { @lines[at + 1].push(cell_of(row)) }
-}
-
-pub fn TextTable.render(self) -> Text { unicode.format_table(@lines, @alignments) }
