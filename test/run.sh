@@ -13,7 +13,10 @@ expect_line() {
 "$PROGRAM" compare "$scenarios/flash-crash.json" > crash
 expect_line crash '^tight, long  *calms'
 
-# It still does if the fair value drifts so much that the close is often paused.
+# README.md shows this whole report, indented.
+sed -n '/^    Averages of/,/^    moving  *calms/{s/^    //;p;}' "$(dirname "$0")/../README.md" | diff - crash
+
+# The pause still calms if the fair value drifts so much that the close is often paused.
 change_field volatility_percent 0.03 0.3 < "$scenarios/flash-crash.json" |
   "$PROGRAM" compare - > drift
 expect_line drift '^tight, long  *calms'
