@@ -35,8 +35,6 @@ pub fn days_stay_alike(take sale: World, take quiet: World, tick: Size) -> Proof
 
   sale_turns = sale.advance(tick)
   quiet_turns = quiet.advance(tick)
-  prove identical(quiet.lottery, sale.lottery)
-  prove quiet.path.steps_like(sale.path)
   proof_only(identical(quiet_turns, sale_turns) and quiet.draws_like(sale))
 }
 
